@@ -1,0 +1,15 @@
+// The question that both sets of formulas answer: a grid, and how many patches to cut it into.
+
+// The old module counts in C ints, and this round number fits in one.
+pub const max_count = 1_000_000_000
+
+pub type Count = Int where 1 <= it <= max_count
+pub type Width = Int where 0 <= it <= max_count
+
+// Columns run west to east, and rows north to south. Ranks number the patches row by row.
+pub data Layout { columns: Count, rows: Count, across: Count, down: Count, border: Width }
+  where across <= columns and down <= rows and across * down <= max_count
+
+pub fn Layout.patch_count(self) -> Count { @across * @down }
+
+pub fn Layout.has_rank(self, rank: Int) -> Bool { 0 <= rank < @patch_count() }
