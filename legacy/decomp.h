@@ -18,9 +18,21 @@ struct decomp_box {
   int x0, x1, y0, y1;
 };
 
+struct decomp_message {
+  int from, to;
+  struct decomp_box cells; /* part of the sender's patch */
+  int laps;                /* the receiver puts them laps * nx columns further east */
+};
+
+#define DECOMP_MAX_MESSAGES 8
+
 struct decomp_box decomp_patch(const struct decomp *d, int rank);
 
 /* The rank that owns a cell on the grid. */
 int decomp_owner(const struct decomp *d, int x, int y);
+
+/* These fill in one message for each adjacent patch, and return how many there are. */
+int decomp_sends(const struct decomp *d, int rank, struct decomp_message out[DECOMP_MAX_MESSAGES]);
+int decomp_receives(const struct decomp *d, int rank, struct decomp_message out[DECOMP_MAX_MESSAGES]);
 
 #endif

@@ -13,6 +13,15 @@ static Rect to_rect(struct decomp_box box) {
   return (Rect){.columns = {.start = box.x0, .end = box.x1}, .rows = {.start = box.y0, .end = box.y1}};
 }
 
+static TransferList to_transfers(const struct decomp_message *messages, int count) {
+  TransferList transfers = {0};
+  for (int i = 0; i < count; i++) {
+    struct decomp_message m = messages[i];
+    stet_push(&transfers, (Transfer){.from = m.from, .to = m.to, .cells = to_rect(m.cells), .laps = m.laps});
+  }
+  return transfers;
+}
+
 static Rect legacy_patch(Layout layout, int64_t rank) {
   struct decomp d = to_decomp(layout);
   return to_rect(decomp_patch(&d, rank));
@@ -25,4 +34,16 @@ static IntList legacy_owners(Layout layout, Span columns, int64_t row) {
     stet_push(&owners, decomp_owner(&d, column, row));
   }
   return owners;
+}
+
+static TransferList legacy_sends(Layout layout, int64_t rank) {
+  struct decomp d = to_decomp(layout);
+  struct decomp_message messages[DECOMP_MAX_MESSAGES];
+  return to_transfers(messages, decomp_sends(&d, rank, messages));
+}
+
+static TransferList legacy_receives(Layout layout, int64_t rank) {
+  struct decomp d = to_decomp(layout);
+  struct decomp_message messages[DECOMP_MAX_MESSAGES];
+  return to_transfers(messages, decomp_receives(&d, rank, messages));
 }

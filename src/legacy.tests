@@ -21,4 +21,31 @@ test "the largest layout fits the module's ints" {
   last = billion - 1
   expect Legacy.patch(layout, last) == Rect { columns: span(0, billion), rows: span(last, billion) }
   expect Legacy.owners(layout, span(last, billion), last) == [last]
+  expect Legacy.receives(layout, last).map(each => each.from)
+    == [last - 1, last - 1, last - 1, last, last]
 }
+
+test "a border wraps around in longitude" {
+  ring = Layout { columns: 12, rows: 2, across: 3, down: 1, border: 1 }
+  expect Legacy.receives(ring, 0) == [
+    Transfer { from: 2, to: 0, cells: Rect { columns: span(11, 12), rows: span(0, 2) }, laps: -1 },
+    Transfer { from: 1, to: 0, cells: Rect { columns: span(4, 5), rows: span(0, 2) }, laps: 0 },
+  ]
+
+  expect Legacy.sends(ring, 0) == [
+    Transfer { from: 0, to: 2, cells: Rect { columns: span(0, 1), rows: span(0, 2) }, laps: 1 },
+    Transfer { from: 0, to: 1, cells: Rect { columns: span(3, 4), rows: span(0, 2) }, laps: 0 },
+  ]
+}
+
+test "a border stops at the poles" {
+  expect Legacy.receives(ten_by_eleven, 1).map(each => each.from) == [0, 2, 3, 4, 5]
+  expect Legacy.sends(ten_by_eleven, 10).map(each => each.to) == [6, 7, 8, 9, 11]
+}
+
+test "a border that's wider than a patch still gets only the adjacent ones" {
+  thin = Layout { columns: 10, rows: 1, across: 5, down: 1, border: 3 }
+  expect Legacy.receives(thin, 2).map(each => each.cells.columns) == [span(2, 4), span(6, 8)]
+}
+
+expect Legacy.sends(Layout { ..ten_by_eleven, border: 0 }, 4).is_empty()
