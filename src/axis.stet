@@ -9,6 +9,10 @@ pub data Axis { cells: Count, patches: Count } where patches <= cells
 
 pub spec fn Axis.boundary(self, index: Int) -> Int { (index * @cells).floor_div(@patches) }
 
+pub proof fn Axis.repeats_each_lap(self, index: Int, laps: Int) {
+  claim @boundary(index + laps * @patches) == @boundary(index) + laps * @cells
+}
+
 pub fn Axis.patch(self, index: Int) -> Span {
   claim result.start == @boundary(index) and result.end == @boundary(index + 1)
   claim result.start < result.end
@@ -24,8 +28,19 @@ pub fn Axis.patch(self, index: Int) -> Span {
 }
 
 pub fn Axis.owner(self, position: Int) -> Int {
+  claim @boundary(result) <= position < @boundary(result + 1)
   claim every index: Int { (@boundary(index) <= position) == (index <= result) }
   claim if 0 <= position < @cells { 0 <= result < @patches }
 
   ((position + 1) * @patches - 1).floor_div(@cells)
+}
+
+// The indexes of the patches that hold any of these positions.
+pub fn Axis.owners(self, positions: Span) -> Span {
+  claim every index: Int {
+    result.has(index)
+      == (positions.start < @boundary(index + 1) and @boundary(index) < positions.end)
+  }
+
+  Span { start: @owner(positions.start), end: @owner(positions.end - 1) + 1 }
 }

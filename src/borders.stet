@@ -1,0 +1,174 @@
+// The new border lists. Each patch works out its own two lists, as its processor would.
+import ./geometry { Span }
+import ./layout { Layout }
+import ./split
+import ./transfer { Transfer }
+
+// A patch as another one sees it, which is some number of trips around the globe to the east.
+// One patch can be a neighbor on both sides, and even its own neighbor.
+data Neighbor { rank: Int, laps: Int }
+
+// Where it is in an endless row of patches, and which row that is.
+spec fn Neighbor.x(self, layout: Layout) -> Int { @rank % layout.across + @laps * layout.across }
+spec fn Neighbor.y(self, layout: Layout) -> Int { @rank / layout.across }
+
+// Whether some of `from`'s cells, moved east by `laps`, are in the border of `to`.
+spec fn is_in_reach(layout: Layout, from: Int, to: Int, laps: Int) -> Bool {
+  if not layout.has_rank(from) or not layout.has_rank(to) { return false }
+  if from == to and laps == 0 { return false }
+
+  source = split.patch(layout, from)
+  target = split.patch(layout, to)
+  source.columns.start + laps * layout.columns < target.columns.end + layout.border
+    and target.columns.start - layout.border < source.columns.end + laps * layout.columns
+    and source.rows.start < target.rows.end + layout.border
+    and target.rows.start - layout.border < source.rows.end
+}
+
+// Whether this is one of the messages of the whole exchange.
+spec fn is_due(layout: Layout, transfer: Transfer) -> Bool {
+  if not is_in_reach(layout, transfer.from, transfer.to, transfer.laps) { return false }
+
+  source = split.patch(layout, transfer.from)
+  target = split.patch(layout, transfer.to)
+  shift = transfer.laps * layout.columns
+  cells = transfer.cells
+  cells.columns.start == max(source.columns.start, target.columns.start - layout.border - shift)
+    and cells.columns.end == min(source.columns.end, target.columns.end + layout.border - shift)
+    and cells.rows.start == max(source.rows.start, target.rows.start - layout.border)
+    and cells.rows.end == min(source.rows.end, target.rows.end + layout.border)
+}
+
+spec fn is_distinct<T: Exact>(items: [T]) -> Bool {
+  every i in 0..items.size {
+    every j in 0..i { items[j] != items[i] }
+  }
+}
+
+// Asks the owner lookup who holds the far edges of the border, so it reaches past thin patches.
+fn neighbors(layout: Layout, rank: Int) -> List<Neighbor> {
+  require layout.has_rank(rank)
+
+  claim every other: Neighbor {
+    result.has(other) == is_in_reach(layout, other.rank, rank, other.laps)
+  }
+
+  claim is_distinct(result)
+
+  reach = split.patch(layout, rank).grown(layout.border)
+  across = split.longitude(layout).owners(reach.columns)
+  down = split.latitude(layout).owners(reach.rows).overlap(Span { start: 0, end: layout.down })
+
+  prove every other: Neighbor {
+    is_in_reach(layout, other.rank, rank, other.laps)
+      == (layout.has_rank(other.rank)
+        and not (other.rank == rank and other.laps == 0)
+        and across.start <= other.x(layout) < across.end
+        and down.start <= other.y(layout) < down.end)
+  } by {
+    lies_at_its_indexes(layout, other)
+  }
+
+  var found = List<Neighbor>()
+  for y in down.start..down.end {
+    invariant is_distinct(found)
+    invariant every other: Neighbor {
+      found.has(other)
+        == (is_in_reach(layout, other.rank, rank, other.laps) and other.y(layout) < y)
+    }
+
+    for x in across.start..across.end {
+      invariant is_distinct(found)
+      invariant every other: Neighbor {
+        found.has(other)
+          == (is_in_reach(layout, other.rank, rank, other.laps)
+            and (other.y(layout) < y or (other.y(layout) == y and other.x(layout) < x)))
+      }
+
+      neighbor = Neighbor {
+        rank: y * layout.across + x.floor_mod(layout.across),
+        laps: x.floor_div(layout.across),
+      }
+
+      prove layout.has_rank(neighbor.rank)
+      prove neighbor.x(layout) == x and neighbor.y(layout) == y
+      prove every other: Neighbor {
+        if layout.has_rank(other.rank) and other.x(layout) == x and other.y(layout) == y {
+          other == neighbor
+        }
+      }
+
+      if neighbor != Neighbor { rank, laps: 0 } { found.push(neighbor) }
+    }
+  }
+
+  found
+}
+
+fn between(layout: Layout, from: Int, to: Int, laps: Int) -> Transfer {
+  reach = split.patch(layout, to).grown(layout.border).moved_east(-laps * layout.columns)
+  Transfer { from, to, cells: split.patch(layout, from).overlap(reach), laps }
+}
+
+pub fn sends(layout: Layout, rank: Int) -> List<Transfer> {
+  require layout.has_rank(rank)
+
+  claim every transfer: Transfer {
+    result.has(transfer) == (transfer.from == rank and is_due(layout, transfer))
+  }
+
+  claim is_distinct(result)
+
+  prove every transfer: Transfer {
+    if transfer.from == rank and is_due(layout, transfer) {
+      is_in_reach(layout, transfer.to, rank, -transfer.laps)
+    }
+  }
+
+  neighbors(layout, rank).map(neighbor => between(layout, rank, neighbor.rank, -neighbor.laps))
+}
+
+pub fn receives(layout: Layout, rank: Int) -> List<Transfer> {
+  require layout.has_rank(rank)
+
+  claim every transfer: Transfer {
+    result.has(transfer) == (transfer.to == rank and is_due(layout, transfer))
+  }
+
+  claim is_distinct(result)
+
+  neighbors(layout, rank).map(neighbor => between(layout, neighbor.rank, rank, neighbor.laps))
+}
+
+// **Matched messages.** What a patch is told to send, its neighbor is told to receive, and the
+// other way round. Neither list repeats a message, so they pair off one to one.
+pub proof fn sends_match_receives(layout: Layout, rank: Int) {
+  require layout.has_rank(rank)
+
+  claim every sent in sends(layout, rank) {
+    sent.from == rank and layout.has_rank(sent.to) and receives(layout, sent.to).has(sent)
+  }
+
+  claim every awaited in receives(layout, rank) {
+    awaited.to == rank
+      and layout.has_rank(awaited.from)
+      and sends(layout, awaited.from).has(awaited)
+  }
+}
+
+// A neighbor's cells, moved by its laps, are those that the axes give for its x and y.
+proof fn lies_at_its_indexes(layout: Layout, other: Neighbor) {
+  spec longitude = split.longitude(layout)
+  spec latitude = split.latitude(layout)
+  claim if layout.has_rank(other.rank) {
+    cells = split.patch(layout, other.rank)
+    cells.columns.start + other.laps * layout.columns == longitude.boundary(other.x(layout))
+      and cells.columns.end + other.laps * layout.columns == longitude.boundary(other.x(layout) + 1)
+      and cells.rows.start == latitude.boundary(other.y(layout))
+      and cells.rows.end == latitude.boundary(other.y(layout) + 1)
+      and 0 <= other.y(layout) < layout.down
+  }
+
+  longitude.repeats_each_lap(other.rank % layout.across, other.laps)
+  longitude.repeats_each_lap(other.rank % layout.across + 1, other.laps)
+}

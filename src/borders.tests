@@ -1,0 +1,37 @@
+import ./helpers { Small, rect }
+import ./legacy { Legacy }
+
+test "a border reaches past patches that are thinner than it" {
+  thin = Layout { columns: 10, rows: 1, across: 5, down: 1, border: 3 }
+  expect receives(thin, 0) == [
+    Transfer { from: 3, to: 0, cells: rect(7, 8, 0, 1), laps: -1 },
+    Transfer { from: 4, to: 0, cells: rect(8, 10, 0, 1), laps: -1 },
+    Transfer { from: 1, to: 0, cells: rect(2, 4, 0, 1), laps: 0 },
+    Transfer { from: 2, to: 0, cells: rect(4, 5, 0, 1), laps: 0 },
+  ]
+}
+
+test "a patch that circles the globe is its own neighbor on both sides" {
+  band = Layout { columns: 8, rows: 4, across: 1, down: 1, border: 2 }
+  expect sends(band, 0) == [
+    Transfer { from: 0, to: 0, cells: rect(0, 2, 0, 4), laps: 1 },
+    Transfer { from: 0, to: 0, cells: rect(6, 8, 0, 4), laps: -1 },
+  ]
+}
+
+test "an even grid with no thin patches has the C module's lists, in order" (small: Small) {
+  width = max(small.columns, small.border)
+  height = max(small.rows, small.border)
+  layout = Layout {
+    columns: width * small.across,
+    rows: height * small.down,
+    across: small.across,
+    down: small.down,
+    border: small.border,
+  }
+
+  for rank in 0..layout.patch_count() {
+    expect sends(layout, rank) == Legacy.sends(layout, rank)
+    expect receives(layout, rank) == Legacy.receives(layout, rank)
+  }
+}
