@@ -156,6 +156,78 @@ pub proof fn sends_match_receives(layout: Layout, rank: Int) {
   }
 }
 
+// Whether a position is outside the patch, between the poles, and at most `border` cells away in
+// each direction. The column may be off the grid.
+spec fn is_in_border(layout: Layout, rank: Int, column: Int, row: Int) -> Bool {
+  own = split.patch(layout, rank)
+  is_own = own.columns.start <= column < own.columns.end and own.rows.start <= row < own.rows.end
+  not is_own
+    and 0 <= row < layout.rows
+    and own.columns.start - layout.border <= column < own.columns.end + layout.border
+    and own.rows.start - layout.border <= row < own.rows.end + layout.border
+}
+
+// Whether the receiver puts one of the message's cells at this position.
+spec fn fills(layout: Layout, transfer: Transfer, column: Int, row: Int) -> Bool {
+  cells = transfer.cells
+  cells.columns.start <= column - transfer.laps * layout.columns < cells.columns.end
+    and cells.rows.start <= row < cells.rows.end
+}
+
+// **Whole borders.** Each position in a patch's border is filled by exactly one message, which
+// brings the right cell from its owner. No message writes anywhere else.
+pub proof fn border_is_filled_once(layout: Layout, rank: Int, column: Int, row: Int) {
+  require layout.has_rank(rank)
+
+  spec messages = receives(layout, rank)
+
+  claim is_in_border(layout, rank, column, row)
+    == any message in messages { fills(layout, message, column, row) }
+
+  claim every i, message in messages {
+    if fills(layout, message, column, row) {
+      message.from == split.owner(layout, column, row)
+        and message.laps == column.floor_div(layout.columns)
+        and every earlier in messages[..i] { not fills(layout, earlier, column, row) }
+    }
+  }
+
+  prove every message in messages {
+    if fills(layout, message, column, row) {
+      is_in_border(layout, rank, column, row)
+        and message.from == split.owner(layout, column, row)
+        and message.laps == column.floor_div(layout.columns)
+    }
+  } by {
+    comes_from_the_owner(layout, message, column, row)
+  }
+
+  if is_in_border(layout, rank, column, row) {
+    spec message =
+      between(layout, split.owner(layout, column, row), rank, column.floor_div(layout.columns))
+    prove fills(layout, message, column, row)
+    prove is_due(layout, message)
+    prove messages.has(message)
+  }
+}
+
+proof fn comes_from_the_owner(layout: Layout, message: Transfer, column: Int, row: Int) {
+  require Int.min_value() <= column <= Int.max_value()
+  require is_due(layout, message), fills(layout, message, column, row)
+
+  claim message.laps == column.floor_div(layout.columns)
+  claim message.from == split.owner(layout, column, row)
+  claim is_in_border(layout, message.to, column, row)
+
+  prove message.laps == column.floor_div(layout.columns)
+  prove message.from == split.owner(layout, column, row)
+
+  if split.patch(layout, message.to).has(column, row) {
+    prove message.laps == 0 and column.floor_mod(layout.columns) == column
+    prove message.to == split.owner(layout, column, row)
+  }
+}
+
 // A neighbor's cells, moved by its laps, are those that the axes give for its x and y.
 proof fn lies_at_its_indexes(layout: Layout, other: Neighbor) {
   spec longitude = split.longitude(layout)

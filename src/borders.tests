@@ -35,3 +35,15 @@ test "an even grid with no thin patches has the C module's lists, in order" (sma
     expect receives(layout, rank) == Legacy.receives(layout, rank)
   }
 }
+
+// The claims cover calls that return, so these check that the largest numbers don't overflow.
+test "the limits of every number" {
+  billion = 1_000_000_000
+  globe = Layout { columns: billion, rows: billion, across: 1, down: 1, border: billion }
+  expect receives(globe, 0).map(each => (each.cells, each.laps))
+    == [(rect(0, billion, 0, billion), -1), (rect(0, billion, 0, billion), 1)]
+
+  slivers = Layout { ..globe, across: billion, border: 1 }
+  expect sends(slivers, billion - 1).map(each => (each.to, each.laps))
+    == [(billion - 2, 0), (0, -1)]
+}
