@@ -28,3 +28,16 @@ pub fn Rect.grown(self, margin: Int) -> Rect {
 pub fn Rect.moved_east(self, distance: Int) -> Rect {
   Rect { ..self, columns: Span { start: @columns.start + distance, end: @columns.end + distance } }
 }
+
+pub fn Rect.area(self) -> Int { @columns.size() * @rows.size() }
+
+// People see the first and the last position, as in Fortran.
+Span is Shown {
+  fn text(self) -> Text {
+    if @size() == 1 { "{@start}" } else { "{@start}:{@end - 1}" }
+  }
+}
+
+Rect is Shown {
+  fn text(self) -> Text { "columns {@columns}, rows {@rows}" }
+}

@@ -1,0 +1,34 @@
+// Values as they're written on the command line.
+import ./layout { Count, Layout, Width, max_count }
+
+pub data BadArgument { message: LogLine }
+
+// Two counts, such as 360x181. The one along longitude comes first.
+pub data Pair { x: Count, y: Count }
+
+Pair is Shown {
+  fn text(self) -> Text { "{@x}x{@y}" }
+}
+
+pub Pair is FromText {
+  misfit = "must be two numbers from 1 to 1,000,000,000, as in 360x181"
+
+  fn read(text: Str) -> Pair? {
+    (x, y) = text.cut('x')
+    Pair { x: try read_count(x), y: try read_count(try y) }
+  }
+}
+
+fn read_count(digits: Str) -> Count? { Count.of(try digits.parse_digits(10)) }
+
+pub fn to_layout(grid: Pair, patches: Pair, border: Width = 0) -> Layout {
+  if patches.x > grid.x or patches.y > grid.y {
+    fail BadArgument { message: "a {grid} grid can't fill {patches} patches" }
+  }
+
+  if patches.x * patches.y > max_count {
+    fail BadArgument { message: "there can't be more than 1,000,000,000 patches" }
+  }
+
+  Layout { columns: grid.x, rows: grid.y, across: patches.x, down: patches.y, border }
+}

@@ -1,0 +1,52 @@
+// These run the real main, and the real C module, on a simulated machine.
+import server/scenarios { CommandResult, run_command }
+
+fn expect_output(arguments: Str, lines: Str) {
+  scenarios.run(main, autostart: false, () => {
+    expect run_command(arguments) == CommandResult { stdout: "{lines}\n" }
+  })
+}
+
+fn expect_refusal(arguments: Str, message: Str) {
+  scenarios.run(main, autostart: false, () => {
+    result = run_command(arguments)
+    expect result.exit_code == 2 and result.stdout == ""
+    expect result.stderr.contains(message)
+  })
+}
+
+test "split shows each patch beside the old one" with scenarios {
+  expect_output(
+    "split 4x11 1x4",
+    """
+      rank 0: columns 0:3, rows 0:1 (8 cells), as before
+      rank 1: columns 0:3, rows 2:4 (12 cells), was columns 0:3, rows 2:3 (8 cells)
+      rank 2: columns 0:3, rows 5:7 (12 cells), was columns 0:3, rows 4:5 (8 cells)
+      rank 3: columns 0:3, rows 8:10 (12 cells), was columns 0:3, rows 6:10 (20 cells)
+      """,
+  )
+}
+
+test "owner wraps the column, and names the old owner too" with scenarios {
+  (arguments, line) = each(
+    ("owner 10x11 3x4 -1 0", "column 9, row 0: rank 2, as before"),
+    ("owner 10x11 3x4 13 7", "column 3, row 7: rank 7, was rank 10"),
+  )
+
+  expect_output(arguments, line)
+}
+
+test "a layout or a cell that can't exist is refused" with scenarios {
+  (arguments, message) = each(
+    ("split 4x11 5x1", "grid can't fill"),
+    ("split 4x11 1x12", "grid can't fill"),
+    ("split 4x11 0x1", "must be two numbers"),
+    ("split 4 1x1", "must be two numbers"),
+    ("split 1000000001x1 1x1", "must be two numbers"),
+    ("split 99999x99999 99999x99999", "more than 1,000,000,000 patches"),
+    ("owner 4x11 1x1 0 11", "the row must be from 0 to 10"),
+    ("owner 4x11 1x1 0 -1", "the row must be from 0 to 10"),
+  )
+
+  expect_refusal(arguments, message)
+}
