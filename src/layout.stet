@@ -13,3 +13,5 @@ pub data Layout { columns: Count, rows: Count, across: Count, down: Count, borde
 pub fn Layout.patch_count(self) -> Count { @across * @down }
 
 pub fn Layout.has_rank(self, rank: Int) -> Bool { 0 <= rank < @patch_count() }
+
+pub fn Layout.cell_count(self) -> Int { @columns * @rows }

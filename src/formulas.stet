@@ -1,0 +1,44 @@
+// The old formulas and the new behind one interface, so that the same checks judge both.
+import ./borders
+import ./geometry { Rect, Span }
+import ./layout { Layout }
+import ./legacy { Legacy }
+import ./split
+import ./transfer { Transfer }
+
+pub trait Formulas {
+  patch(self, layout: Layout, rank: Int) -> Rect
+  owners(self, layout: Layout, columns: Span, row: Int) -> List<Int>
+  sends(self, layout: Layout, rank: Int) -> List<Transfer>
+  receives(self, layout: Layout, rank: Int) -> List<Transfer>
+}
+
+pub data Old {}
+
+pub Old is Formulas {
+  fn patch(self, layout: Layout, rank: Int) -> Rect { Legacy.patch(layout, rank) }
+
+  fn owners(self, layout: Layout, columns: Span, row: Int) -> List<Int> {
+    Legacy.owners(layout, columns, row)
+  }
+
+  fn sends(self, layout: Layout, rank: Int) -> List<Transfer> { Legacy.sends(layout, rank) }
+  fn receives(self, layout: Layout, rank: Int) -> List<Transfer> { Legacy.receives(layout, rank) }
+}
+
+pub data New {}
+
+pub New is Formulas {
+  fn patch(self, layout: Layout, rank: Int) -> Rect { split.patch(layout, rank) }
+
+  fn owners(self, layout: Layout, columns: Span, row: Int) -> List<Int> {
+    List.filled_by(columns.size(), at => split.owner(layout, columns.start + at, row))
+  }
+
+  fn sends(self, layout: Layout, rank: Int) -> List<Transfer> { borders.sends(layout, rank) }
+  fn receives(self, layout: Layout, rank: Int) -> List<Transfer> { borders.receives(layout, rank) }
+}
+
+pub fn Formulas.patches(self, layout: Layout) -> List<Rect> {
+  List.filled_by(layout.patch_count(), rank => @patch(layout, rank))
+}
