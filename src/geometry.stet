@@ -31,6 +31,30 @@ pub fn Rect.moved_east(self, distance: Int) -> Rect {
 
 pub fn Rect.area(self) -> Int { @columns.size() * @rows.size() }
 
+pub fn Rect.is_empty(self) -> Bool { @columns.start >= @columns.end or @rows.start >= @rows.end }
+
+// What's left when a hole is cut out, as up to four rectangles.
+pub fn Rect.without(self, hole: Rect) -> List<Rect> {
+  claim every column: Int, row: Int {
+    result.count(piece => piece.has(column, row))
+      == Int(@has(column, row) and not hole.has(column, row))
+  }
+
+  cut = @overlap(hole)
+  pieces: List<Rect> = if cut.is_empty() {
+    [self]
+  } else {
+    [
+      Rect { columns: @columns, rows: Span { start: @rows.start, end: cut.rows.start } },
+      Rect { columns: Span { start: @columns.start, end: cut.columns.start }, rows: cut.rows },
+      Rect { columns: Span { start: cut.columns.end, end: @columns.end }, rows: cut.rows },
+      Rect { columns: @columns, rows: Span { start: cut.rows.end, end: @rows.end } },
+    ]
+  }
+
+  pieces.filter(piece => not piece.is_empty())
+}
+
 // People see the first and the last position, as in Fortran.
 Span is Shown {
   fn text(self) -> Text {
