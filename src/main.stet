@@ -1,19 +1,36 @@
 import cli
 import ./arguments { BadArgument, Pair, to_layout }
+import ./formulas { New, Old }
 import ./inspect
+import ./layout { Width }
 
 // Divides a global grid into patches, and checks the new formulas against the old C module.
 // GRID is COLUMNSxROWS, as in 360x181, and PATCHES is ACROSSxDOWN, as in 8x12.
 type Command =
   | split(grid: Pair, patches: Pair)                         // list each rank's patch
   | owner(grid: Pair, patches: Pair, column: Int, row: Int)  // name the rank that owns a cell
+  | borders(grid: Pair, patches: Pair, rank: Int, Borders)   // list what a rank sends and receives
+
+data Borders {
+  border: Width = 1,  // the border's width, in cells
+  uses_old: Bool,     // list the C module's messages
+}
 
 Command is cli.Cli
+Borders is cli.Cli { border as "-b --border WIDTH", uses_old as "--old" }
 
 fn run(command: Command) -> u8 {
   match command {
     :split(grid, patches) => inspect.print_patches(to_layout(grid, patches))
     :owner(grid, patches, column, row) => inspect.print_owner(to_layout(grid, patches), column, row)
+    :borders(grid, patches, rank, options) => {
+      layout = to_layout(grid, patches, options.border)
+      if options.uses_old {
+        inspect.print_borders(Old {}, layout, rank)
+      } else {
+        inspect.print_borders(New {}, layout, rank)
+      }
+    }
   }
 
   0
