@@ -1,0 +1,46 @@
+// Checks the border lists of every rank against each other, and against what each one needs.
+import ./coverage
+import ./formulas { Formulas }
+import ./geometry { Rect }
+import ./layout { Layout }
+import ./transfer { Transfer }
+
+pub data Exchange {
+  needed: Int = 0,              // cells in all the borders
+  missing: Int = 0,             // those that never arrive
+  short_ranks: List<Int> = [],  // the ranks that lack some
+  stray: Int = 0,               // cells that arrive, and shouldn't
+  unmatched: Int = 0,           // messages that only one side knows about
+}
+
+pub fn check(formulas: any Formulas, layout: Layout, patches: [Rect]) -> Exchange {
+  var found = Exchange {}, pairing = Pairing {}
+  for rank in 0..layout.patch_count() {
+    received = formulas.receives(layout, rank)
+    border = coverage.check(layout, rank, received, other => patches[other])
+    found.needed += border.needed
+    found.missing += border.missing()
+    found.stray += border.stray
+    if not border.gaps.is_empty() { found.short_ranks.push(rank) }
+
+    for message in formulas.sends(layout, rank) {
+      if message.from == rank { pairing.add(message, 1) } else { found.unmatched += 1 }
+    }
+
+    for message in received {
+      if message.to == rank { pairing.add(message, -1) } else { found.unmatched += 1 }
+    }
+  }
+
+  found.unmatched += pairing.open.values().sum(excess => excess.abs())
+  found
+}
+
+// How many more times each message was sent than received. Those that have paired off are
+// forgotten, so it holds a few rows of patches at a time.
+type Pairing { open: Map<Transfer, Int> = Map() }
+
+fn Pairing.add(edit self, message: Transfer, change: Int) {
+  excess = (@open.get(message) else 0) + change
+  if excess == 0 { _ = @open.swap_remove(message) } else { @open[message] = excess }
+}

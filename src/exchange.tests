@@ -1,0 +1,32 @@
+import ./formulas { New, Old }
+import ./helpers { Faulty, Small }
+
+fn check_all(formulas: any Formulas, layout: Layout) -> Exchange {
+  check(formulas, layout, formulas.patches(layout))
+}
+
+test "the new lists are whole, and the old ones at least match each other" (small: Small) {
+  now = check_all(New {}, small.layout())
+  expect now == Exchange { needed: now.needed }
+
+  before = check_all(Old {}, small.layout())
+  expect before.stray == 0 and before.unmatched == 0
+}
+
+test "the old lists lose the rows beyond a thin patch" {
+  // The old patches are rows 0, 1, 2 and 3:6. They lack rows 2, 3, 0 and 1, of 2 + 3 + 2 cells.
+  layout = Layout { columns: 3, rows: 7, across: 1, down: 4, border: 2 }
+  expect check_all(Old {}, layout)
+    == Exchange { needed: 105, missing: 28, short_ranks: [0, 1, 2, 3] }
+}
+
+test "each kind of mistake in a list is found" {
+  ring = Layout { columns: 12, rows: 2, across: 3, down: 1, border: 1 }
+  sound = Exchange { needed: 12 }
+  expect check_all(Faulty.lost_send, ring) == Exchange { ..sound, unmatched: 1 }
+  expect check_all(Faulty.repeated_send, ring) == Exchange { ..sound, unmatched: 1 }
+  expect check_all(Faulty.foreign_send, ring) == Exchange { ..sound, unmatched: 4 }
+  expect check_all(Faulty.repeated_receive, ring) == Exchange { ..sound, stray: 2, unmatched: 1 }
+  expect check_all(Faulty.lost_receive, ring)
+    == Exchange { ..sound, missing: 2, short_ranks: [0], unmatched: 1 }
+}
