@@ -15,3 +15,5 @@ pub fn Layout.patch_count(self) -> Count { @across * @down }
 pub fn Layout.has_rank(self, rank: Int) -> Bool { 0 <= rank < @patch_count() }
 
 pub fn Layout.cell_count(self) -> Int { @columns * @rows }
+
+pub fn Layout.divides_evenly(self) -> Bool { @columns % @across == 0 and @rows % @down == 0 }

@@ -1,0 +1,103 @@
+// Checks one layout under the old formulas and the new, and finds what changed.
+import ./exchange { Exchange }
+import ./formulas { Formulas, Old }
+import ./geometry { Rect }
+import ./layout { Layout }
+import ./ownership { Ownership }
+
+// A patch's load is its number of cells.
+pub data Load {
+  heaviest: Int,
+  lightest: Int,
+  is_uneven: Bool,  // widths or heights differ by more than the one cell that can't be helped
+}
+
+fn Load.of(patches: [Rect]) -> Load {
+  (lightest, heaviest) = extremes(patches, patch => patch.area())
+  (narrowest, widest) = extremes(patches, patch => patch.columns.size())
+  (shortest, tallest) = extremes(patches, patch => patch.rows.size())
+  Load { heaviest, lightest, is_uneven: widest - narrowest > 1 or tallest - shortest > 1 }
+}
+
+fn extremes(patches: [Rect], measure: fn(Rect) -> Int) -> (Int, Int) {
+  var least = measure(patches[0]), most = least
+  for patch in patches {
+    least = min(least, measure(patch))
+    most = max(most, measure(patch))
+  }
+
+  (least, most)
+}
+
+pub data Audit { load: Load, ownership: Ownership, exchange: Exchange }
+
+fn Audit.of(formulas: any Formulas, layout: Layout, patches: [Rect]) -> Audit {
+  Audit {
+    load: Load.of(patches),
+    ownership: ownership.check(formulas, layout, patches),
+    exchange: exchange.check(formulas, layout, patches),
+  }
+}
+
+// What a set of formulas can get wrong in one layout.
+pub table Fault      | title: Str {
+  uneven_load        | "uneven loads"
+  missing_cells      | "missing border cells"
+  stray_cells        | "stray border cells"
+  unmatched_messages | "unmatched messages"
+  wrong_owners       | "wrong owners"
+}
+
+pub fn Audit.has(self, fault: Fault) -> Bool {
+  match fault {
+    :uneven_load => @load.is_uneven
+    :missing_cells => @exchange.missing > 0
+    :stray_cells => @exchange.stray > 0
+    :unmatched_messages => @exchange.unmatched > 0
+    :wrong_owners => not @ownership.is_sound()
+  }
+}
+
+pub data Comparison {
+  layout: Layout,
+  before: Audit,
+  now: Audit,
+  moved_cells: Int,      // cells that have another owner now
+  changed_patches: Int,  // ranks whose boundaries changed
+  changed_lists: Int,    // ranks that send or receive something else now
+}
+
+pub fn Comparison.of(replacement: any Formulas, layout: Layout) -> Comparison {
+  old_patches = Old {}.patches(layout)
+  new_patches = replacement.patches(layout)
+
+  var kept_cells = 0, changed_patches = 0, changed_lists = 0
+  for rank, patch in new_patches {
+    kept_cells += patch.overlap(old_patches[rank]).area()
+    if patch != old_patches[rank] { changed_patches += 1 }
+    if replacement.sends(layout, rank) != Old {}.sends(layout, rank)
+        or replacement.receives(layout, rank) != Old {}.receives(layout, rank) {
+      changed_lists += 1
+    }
+  }
+
+  Comparison {
+    layout,
+    before: Audit.of(Old {}, layout, old_patches),
+    now: Audit.of(replacement, layout, new_patches),
+    moved_cells: layout.cell_count() - kept_cells,
+    changed_patches,
+    changed_lists,
+  }
+}
+
+// A grid that divides evenly has to keep its patches, and its border lists too if they were whole.
+pub fn Comparison.has_needless_change(self) -> Bool {
+  @layout.divides_evenly()
+    and (@changed_patches > 0 or (@changed_lists > 0 and not @before.has(:missing_cells)))
+}
+
+// Only the replacement is judged. The old module's faults are expected.
+pub fn Comparison.passes(self) -> Bool {
+  not Fault.all.any(fault => @now.has(fault)) and not @has_needless_change()
+}

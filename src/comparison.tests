@@ -1,0 +1,58 @@
+import ./formulas { New }
+import ./helpers { Faulty, Small, rect }
+
+fn faults(audit: Audit) -> List<Fault> { Fault.all.filter(fault => audit.has(fault)) }
+
+test "the new formulas pass, and never make the heaviest patch heavier" (small: Small) {
+  found = Comparison.of(New {}, small.layout())
+  expect found.passes()
+  expect found.now.load.heaviest <= found.before.load.heaviest
+}
+
+test "the old loads are uneven when two or more are left over" (small: Small) {
+  layout = small.layout()
+  expect Comparison.of(New {}, layout).before.has(:uneven_load)
+    == (layout.columns % layout.across >= 2 or layout.rows % layout.down >= 2)
+}
+
+test "moved cells are those that the two lookups disagree on" (small: Small) {
+  layout = small.layout()
+  columns = rect(0, layout.columns, 0, 0).columns
+  var moved = 0
+  for row in 0..layout.rows {
+    before = Old {}.owners(layout, columns, row)
+    for column, owner in New {}.owners(layout, columns, row) {
+      moved += Int(owner != before[column])
+    }
+  }
+
+  expect Comparison.of(New {}, layout).moved_cells == moved
+}
+
+test "the old module's two faults are reported, and don't fail the comparison" {
+  found = Comparison.of(New {}, Layout { columns: 3, rows: 7, across: 1, down: 4, border: 2 })
+  expect faults(found.before) == [:uneven_load, :missing_cells] and found.passes()
+  expect found.before.load == Load { heaviest: 12, lightest: 3, is_uneven: true }
+  expect found.now.load == Load { heaviest: 6, lightest: 3, is_uneven: false }
+
+  // The rows' owners were 0 1 2 3 3 3 3, and are 0 1 1 2 2 3 3.
+  expect (found.moved_cells, found.changed_patches, found.changed_lists) == (9, 3, 4)
+}
+
+const ring = Layout { columns: 12, rows: 2, across: 3, down: 1, border: 1 }
+
+test "a faulty replacement fails" {
+  uneven_ring = Layout { ..ring, columns: 13 }
+  expect not Comparison.of(each(Faulty.all), uneven_ring).passes()
+  expect faults(Comparison.of(Faulty.wrong_owner, uneven_ring).now) == [:wrong_owners]
+  expect faults(Comparison.of(Faulty.repeated_receive, uneven_ring).now)
+    == [:stray_cells, :unmatched_messages]
+}
+
+test "a change to a grid that divides evenly fails" {
+  same = Comparison.of(New {}, ring)
+  expect same.passes()
+  expect not Comparison { ..same, changed_patches: 1 }.passes()
+  expect not Comparison { ..same, changed_lists: 1 }.passes()
+  expect Comparison.of(each(Faulty.lost_send, Faulty.lost_receive), ring).changed_lists == 1
+}
