@@ -17,3 +17,8 @@ pub fn Layout.has_rank(self, rank: Int) -> Bool { 0 <= rank < @patch_count() }
 pub fn Layout.cell_count(self) -> Int { @columns * @rows }
 
 pub fn Layout.divides_evenly(self) -> Bool { @columns % @across == 0 and @rows % @down == 0 }
+
+// As the arguments that ask for it, so that it can be pasted into another command.
+Layout is Shown {
+  fn text(self) -> Text { "{@columns}x{@rows} {@across}x{@down} --border {@border}" }
+}
