@@ -58,6 +58,8 @@ pub fn Audit.has(self, fault: Fault) -> Bool {
   }
 }
 
+pub fn Audit.faults(self) -> List<Fault> { Fault.all.filter(fault => @has(fault)) }
+
 pub data Comparison {
   layout: Layout,
   before: Audit,
@@ -98,6 +100,4 @@ pub fn Comparison.has_needless_change(self) -> Bool {
 }
 
 // Only the replacement is judged. The old module's faults are expected.
-pub fn Comparison.passes(self) -> Bool {
-  not Fault.all.any(fault => @now.has(fault)) and not @has_needless_change()
-}
+pub fn Comparison.passes(self) -> Bool { @now.faults().is_empty() and not @has_needless_change() }

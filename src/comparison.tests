@@ -1,8 +1,6 @@
 import ./formulas { New }
 import ./helpers { Faulty, Small, rect }
 
-fn faults(audit: Audit) -> List<Fault> { Fault.all.filter(fault => audit.has(fault)) }
-
 test "the new formulas pass, and never make the heaviest patch heavier" (small: Small) {
   found = Comparison.of(New {}, small.layout())
   expect found.passes()
@@ -31,7 +29,7 @@ test "moved cells are those that the two lookups disagree on" (small: Small) {
 
 test "the old module's two faults are reported, and don't fail the comparison" {
   found = Comparison.of(New {}, Layout { columns: 3, rows: 7, across: 1, down: 4, border: 2 })
-  expect faults(found.before) == [:uneven_load, :missing_cells] and found.passes()
+  expect found.before.faults() == [:uneven_load, :missing_cells] and found.passes()
   expect found.before.load == Load { heaviest: 12, lightest: 3, is_uneven: true }
   expect found.now.load == Load { heaviest: 6, lightest: 3, is_uneven: false }
 
@@ -44,8 +42,8 @@ const ring = Layout { columns: 12, rows: 2, across: 3, down: 1, border: 1 }
 test "a faulty replacement fails" {
   uneven_ring = Layout { ..ring, columns: 13 }
   expect not Comparison.of(each(Faulty.all), uneven_ring).passes()
-  expect faults(Comparison.of(Faulty.wrong_owner, uneven_ring).now) == [:wrong_owners]
-  expect faults(Comparison.of(Faulty.repeated_receive, uneven_ring).now)
+  expect Comparison.of(Faulty.wrong_owner, uneven_ring).now.faults() == [:wrong_owners]
+  expect Comparison.of(Faulty.repeated_receive, uneven_ring).now.faults()
     == [:stray_cells, :unmatched_messages]
 }
 

@@ -5,14 +5,18 @@ import ./formulas { New, Old }
 import ./inspect
 import ./layout { Width }
 import ./report
+import ./series { Counts, Series }
+import ./sweep { Summary }
 
 // Divides a global grid into patches, and checks the new formulas against the old C module.
 // GRID is COLUMNSxROWS, as in 360x181, and PATCHES is ACROSSxDOWN, as in 8x12.
+// A LIST has N, FIRST:LAST or FIRST:LAST:STEP between commas, as in 1:4,8,16:64:16.
 type Command =
-  | split(grid: Pair, patches: Pair)                         // list each rank's patch
+  | split(grid: Pair, patches: Pair)  // list each rank's patch
   | owner(grid: Pair, patches: Pair, column: Int, row: Int)  // name the rank that owns a cell
-  | borders(grid: Pair, patches: Pair, rank: Int, Borders)   // list what a rank sends and receives
-  | compare(grid: Pair, patches: Pair, Compare)              // check one layout, old against new
+  | borders(grid: Pair, patches: Pair, rank: Int, Borders)  // list what a rank sends and receives
+  | compare(grid: Pair, patches: Pair, Compare)  // check one layout, old against new
+  | sweep(Sweep)  // check every combination of many sizes
 
 data Borders {
   border: Width = 1,  // the border's width, in cells
@@ -23,9 +27,60 @@ data Compare {
   border: Width = 1,  // the border's width, in cells
 }
 
+// The defaults are grids from 3.75 degrees down to 1, with and without a row at each pole.
+data Sweep {
+  // the grid's columns
+  columns: Counts = preset("96,144,360"),
+  rows: Counts = preset("72,73,90,91,180,181"),  // the grid's rows
+  across: Counts = preset("1,4,7,16"),           // patches along longitude
+  down: Counts = preset("2,6,12,18,32,48,64"),   // patches along latitude
+  border: Series = preset("1,3"),                // the border's widths
+  list: Bool,                                    // print each layout that has a fault
+}
+
+fn preset(text: Str) -> Series { Series.parse(text) else panic("a default is well formed") }
+
 Command is cli.Cli
+
+Sweep is cli.Cli {
+  columns as "--columns LIST", rows as "--rows LIST"
+  across as "--across LIST", down as "--down LIST"
+  border as "-b --border LIST"
+}
+
 Compare is cli.Cli { border as "-b --border WIDTH" }
 Borders is cli.Cli { border as "-b --border WIDTH", uses_old as "--old" }
+
+fn Sweep.for_each(self, visit: fn(Pair, Pair, Width)) {
+  @columns.for_each(columns => @rows.for_each(rows => {
+    @across.for_each(across => @down.for_each(down => {
+      @border.for_each(
+        border => visit(Pair { x: columns, y: rows }, Pair { x: across, y: down }, border)
+      )
+    }))
+  }))
+}
+
+fn run_sweep(options: Sweep) -> Summary {
+  var summary = Summary.new()
+  options.for_each((grid, patches, border) => {
+    layout = to_layout(grid, patches, border) catch BadArgument(_) {
+      summary.skip()
+      return
+    }
+
+    found = Comparison.of(New {}, layout)
+    summary.add(found)
+    is_listed = options.list and not found.before.faults().is_empty()
+    if is_listed or not found.passes() { Console.print(sweep.line(found)) }
+  })
+
+  if summary.compared == 0 {
+    fail BadArgument { message: "every layout has too many patches" }
+  }
+
+  summary
+}
 
 fn run(command: Command) -> u8 {
   match command {
@@ -43,6 +98,11 @@ fn run(command: Command) -> u8 {
       found = Comparison.of(New {}, to_layout(grid, patches, options.border))
       Console.print(report.describe(found))
       if not found.passes() { return 1 }
+    }
+    :sweep(options) => {
+      summary = run_sweep(options)
+      Console.print(summary.describe())
+      if not summary.passes() { return 1 }
     }
   }
 

@@ -106,6 +106,39 @@ test "an even grid whose old patches are different exits with 1" with scenarios 
   })
 }
 
+test "sweep lists and counts the old module's faults" with scenarios {
+  expect_output(
+    "sweep --columns 3 --rows 3,7,8 --across 1 --down 4 -b 1:2 --list",
+    """
+      3x7 1x4 --border 1: old has uneven loads (+128.6%); new has no faults
+      3x7 1x4 --border 2: old has uneven loads (+128.6%), missing border cells (28); new has no faults
+      layouts, of 4, with   old  new
+      uneven loads            2    0
+      missing border cells    1    0
+      stray border cells      0    0
+      unmatched messages      0    0
+      wrong owners            0    0
+
+      Skipped for having too many patches: 2
+      Layouts that divide evenly: 2, of which 0 changed needlessly
+      Most uneven old load: +128.6%, in 3x7 1x4 --border 1
+      Most cells missing from old borders: 28, in 3x7 1x4 --border 2
+      The new formulas pass.
+      """,
+  )
+}
+
+test "one failing layout fails a sweep, and is named without --list" with scenarios {
+  scenarios.run(main, autostart: false, () => {
+    Legacy.patch.answer_next(rect(0, 3, 0, 2))
+    result = run_command("sweep --columns 4,6 --rows 2 --across 2 --down 1 -b 0")
+    expect result.exit_code == 1
+    expect result.stdout.lines()[0]
+      == "4x2 2x1 --border 0: old has wrong owners; new has no faults; changed needlessly"
+    expect result.stdout.ends_with("2, of which 1 changed needlessly\nThe new formulas FAIL.\n")
+  })
+}
+
 test "a layout or a cell that can't exist is refused" with scenarios {
   (arguments, message) = each(
     ("split 4x11 5x1", "grid can't fill"),
@@ -119,6 +152,9 @@ test "a layout or a cell that can't exist is refused" with scenarios {
     ("borders 4x11 2x3 6", "the rank must be from 0 to 5"),
     ("borders 4x11 2x3 -1 --old", "the rank must be from 0 to 5"),
     ("borders 4x11 2x3 0 --border -1", "--border"),
+    ("sweep --rows 0:3", "--rows: must be at least 1"),
+    ("sweep --rows 3:1", "rising ranges"),
+    ("sweep --rows 1", "every layout has too many patches"),
   )
 
   expect_refusal(arguments, message)
