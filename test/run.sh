@@ -1,0 +1,30 @@
+#!/bin/sh
+# Runs the built program and its C module at real sizes, and at the limit of each number.
+set -eu
+
+has() { grep -Eq "$1" out || { echo "no line matches: $1"; cat out; exit 1; }; }
+
+"$PROGRAM" sweep > out
+has '^layouts, of 1,008, with'
+has '^uneven loads +656 +0$'
+has '^missing border cells +168 +0$'
+
+# Every layout up to 8x8: 36 ways to cut the columns, 36 for the rows, and 6 borders.
+"$PROGRAM" sweep --columns 1:8 --rows 1:8 --across 1:8 --down 1:8 --border 0:4,9 > out
+has '^layouts, of 7,776, with'
+has '^Layouts that divide evenly: 2,400, of which 0 changed needlessly$'
+
+# A grid of a tenth of a degree on 32,768 processors. The old patches are 3 rows tall, so each lacks
+# the fourth row on both sides. That's 2 x 510 rows, of 3,600 + 64 x 8 cells each.
+"$PROGRAM" compare 3600x1801 64x512 --border 4 > out
+has '^missing border cells +4,194,240 +0$'
+
+billion=1000000000
+"$PROGRAM" owner ${billion}x$billion 1x$billion -1 999999999 > out
+has '^column 999999999, row 999999999: rank 999999999, as before$'
+
+"$PROGRAM" borders ${billion}x$billion 100x100 9999 --border $billion > out
+has '^0 of 2,009,900,000,000,000,000 border cells are missing$'
+
+"$PROGRAM" borders ${billion}x$billion ${billion}x1 999999999 --border $billion --old > out
+has '^1,999,999,998,000,000,000 of 2,000,000,000,000,000,000 border cells are missing$'
