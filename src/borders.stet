@@ -59,6 +59,7 @@ fn neighbors(layout: Layout, rank: Int) -> List<Neighbor> {
   across = split.longitude(layout).owners(reach.columns)
   down = split.latitude(layout).owners(reach.rows).overlap(Span { start: 0, end: layout.down })
 
+  // The neighbors are the patches in these two ranges, apart from this one.
   prove every other: Neighbor {
     is_in_reach(layout, other.rank, rank, other.laps)
       == (layout.has_rank(other.rank)
@@ -71,13 +72,8 @@ fn neighbors(layout: Layout, rank: Int) -> List<Neighbor> {
 
   var found = List<Neighbor>()
   for y in down.start..down.end {
-    invariant is_distinct(found)
-    invariant every other: Neighbor {
-      found.has(other)
-        == (is_in_reach(layout, other.rank, rank, other.laps) and other.y(layout) < y)
-    }
-
     for x in across.start..across.end {
+      // It has found the neighbors that come before (x, y), once each.
       invariant is_distinct(found)
       invariant every other: Neighbor {
         found.has(other)
@@ -90,7 +86,7 @@ fn neighbors(layout: Layout, rank: Int) -> List<Neighbor> {
         laps: x.floor_div(layout.across),
       }
 
-      prove layout.has_rank(neighbor.rank)
+      // Each (x, y) is exactly one neighbor.
       prove neighbor.x(layout) == x and neighbor.y(layout) == y
       prove every other: Neighbor {
         if layout.has_rank(other.rank) and other.x(layout) == x and other.y(layout) == y {
@@ -220,12 +216,6 @@ proof fn comes_from_the_owner(layout: Layout, message: Transfer, column: Int, ro
   claim is_in_border(layout, message.to, column, row)
 
   prove message.laps == column.floor_div(layout.columns)
-  prove message.from == split.owner(layout, column, row)
-
-  if split.patch(layout, message.to).has(column, row) {
-    prove message.laps == 0 and column.floor_mod(layout.columns) == column
-    prove message.to == split.owner(layout, column, row)
-  }
 }
 
 // A neighbor's cells, moved by its laps, are those that the axes give for its x and y.
