@@ -128,6 +128,136 @@ test "sweep lists and counts the old module's faults" with scenarios {
   )
 }
 
+// In the first sweep, both 96x73 and 144x73 have a patch with exactly 100/73 of an even share.
+test "a sweep names the first of the loads that tie" with scenarios {
+  expect_output(
+    "sweep --across 12 --down 10",
+    """
+      layouts, of 36, with  old  new
+      uneven loads           12    0
+      missing border cells    0    0
+      stray border cells      0    0
+      unmatched messages      0    0
+      wrong owners            0    0
+
+      Layouts that divide evenly: 12, of which 0 changed needlessly
+      Most uneven old load: +37.0%, in 96x73 12x10 --border 1
+      The new formulas pass.
+      """,
+  )
+
+  expect_output(
+    "sweep --columns 8,12 --rows 17 --across 1 --down 5 --border 1 --list",
+    """
+      8x17 1x5 --border 1: old has uneven loads (+47.1%); new has no faults
+      12x17 1x5 --border 1: old has uneven loads (+47.1%); new has no faults
+      layouts, of 2, with   old  new
+      uneven loads            2    0
+      missing border cells    0    0
+      stray border cells      0    0
+      unmatched messages      0    0
+      wrong owners            0    0
+
+      Layouts that divide evenly: 0, of which 0 changed needlessly
+      Most uneven old load: +47.1%, in 8x17 1x5 --border 1
+      The new formulas pass.
+      """,
+  )
+
+  expect_output(
+    "sweep --columns 5 --rows 8,14 --across 3 --down 1 --border 1",
+    """
+      layouts, of 2, with   old  new
+      uneven loads            2    0
+      missing border cells    0    0
+      stray border cells      0    0
+      unmatched messages      0    0
+      wrong owners            0    0
+
+      Layouts that divide evenly: 0, of which 0 changed needlessly
+      Most uneven old load: +80.0%, in 5x8 3x1 --border 1
+      The new formulas pass.
+      """,
+  )
+}
+
+test "the first of a tie is the first as written, and not the smallest" with scenarios {
+  expect_output(
+    "sweep --columns 12,8 --rows 17 --across 1 --down 5 --border 1",
+    """
+      layouts, of 2, with   old  new
+      uneven loads            2    0
+      missing border cells    0    0
+      stray border cells      0    0
+      unmatched messages      0    0
+      wrong owners            0    0
+
+      Layouts that divide evenly: 0, of which 0 changed needlessly
+      Most uneven old load: +47.1%, in 12x17 1x5 --border 1
+      The new formulas pass.
+      """,
+  )
+
+  expect_output(
+    "sweep --columns 12 --rows 17 --across 3,1 --down 6 --border 3 --list",
+    """
+      12x17 3x6 --border 3: old has uneven loads (+147.1%), missing border cells (240); new has no faults
+      12x17 1x6 --border 3: old has uneven loads (+147.1%), missing border cells (144); new has no faults
+      layouts, of 2, with   old  new
+      uneven loads            2    0
+      missing border cells    2    0
+      stray border cells      0    0
+      unmatched messages      0    0
+      wrong owners            0    0
+
+      Layouts that divide evenly: 0, of which 0 changed needlessly
+      Most uneven old load: +147.1%, in 12x17 3x6 --border 3
+      Most cells missing from old borders: 240, in 12x17 3x6 --border 3
+      The new formulas pass.
+      """,
+  )
+}
+
+test "loads that only print alike don't tie" with scenarios {
+  expect_output(
+    "sweep --columns 360 --rows 205,304 --across 8 --down 7 --border 1 --list",
+    """
+      360x205 8x7 --border 1: old has uneven loads (+5.9%); new has no faults
+      360x304 8x7 --border 1: old has uneven loads (+5.9%); new has no faults
+      layouts, of 2, with   old  new
+      uneven loads            2    0
+      missing border cells    0    0
+      stray border cells      0    0
+      unmatched messages      0    0
+      wrong owners            0    0
+
+      Layouts that divide evenly: 0, of which 0 changed needlessly
+      Most uneven old load: +5.9%, in 360x304 8x7 --border 1
+      The new formulas pass.
+      """,
+  )
+}
+
+test "a sweep names the first of the layouts that miss the most cells" with scenarios {
+  expect_output(
+    "sweep --columns 6 --rows 9,8 --across 1 --down 4 --border 3 --list",
+    """
+      6x9 1x4 --border 3: old has missing border cells (48); new has no faults
+      6x8 1x4 --border 3: old has missing border cells (48); new has no faults
+      layouts, of 2, with   old  new
+      uneven loads            0    0
+      missing border cells    2    0
+      stray border cells      0    0
+      unmatched messages      0    0
+      wrong owners            0    0
+
+      Layouts that divide evenly: 1, of which 0 changed needlessly
+      Most cells missing from old borders: 48, in 6x9 1x4 --border 3
+      The new formulas pass.
+      """,
+  )
+}
+
 test "one failing layout fails a sweep, and is named without --list" with scenarios {
   scenarios.run(main, autostart: false, () => {
     Legacy.patch.answer_next(rect(0, 3, 0, 2))
