@@ -2,36 +2,47 @@
 import ./comparison { Audit, Comparison, Fault }
 import ./layout { Layout }
 import ./report
+import ./trial { Trial, has_greater_load, is_first_worst, misses_more }
 
 // The totals for one set of formulas.
-data Tally {
+type Tally {
   layouts_with: Map<Fault, Int> = Map(),
-  most_overloaded: (Layout, F64)? = none,
-  most_missing: (Layout, Int)? = none,
+  most_overloaded: Trial? = none,
+  most_missing: Trial? = none,
+  trials: ProofOnly<List<Trial>> = proof_only([]),  // all that were added, in order
 }
+  claim is_first_worst(@most_overloaded, @trials, :uneven_load, has_greater_load)
+  claim is_first_worst(@most_missing, @trials, :missing_cells, misses_more)
 
-fn Tally.add(edit self, layout: Layout, audit: Audit) {
-  for fault in audit.faults() { @layouts_with.increment(fault) }
+fn Tally.add(edit self, trial: Trial) {
+  claim @trials == old @trials + [trial]
+
+  for fault in trial.audit.faults() { @layouts_with.increment(fault) }
 
   // The first layout wins a tie.
-  overload = report.overload(layout, audit)
-  if audit.has(:uneven_load) and overload > (@most_overloaded?.1 else 0.0) {
-    @most_overloaded = (layout, overload)
+  if trial.audit.has(:uneven_load)
+      and (@most_overloaded is not some(worst) or trial.outweighs(worst)) {
+    @most_overloaded = trial
   }
 
-  missing = audit.exchange.missing
-  if missing > (@most_missing?.1 else 0) { @most_missing = (layout, missing) }
+  if trial.audit.exchange.missing > (@most_missing?.audit.exchange.missing else 0) {
+    @most_missing = trial
+  }
+
+  @trials = proof_only(@trials + [trial])
 }
 
 fn Tally.count(self, fault: Fault) -> Text { (@layouts_with.get(fault) else 0).with_commas() }
 
 fn Tally.worst_cases(self, age: Str) -> Text {
   var text = ""
-  if @most_overloaded is some((layout, overload)) {
+  if @most_overloaded is some(Trial { layout, audit }) {
+    overload = report.overload(layout, audit)
     text += "Most uneven {age} load: {report.percent(overload)}, in {layout}\n"
   }
 
-  if @most_missing is some((layout, missing)) {
+  if @most_missing is some(Trial { layout, audit }) {
+    missing = audit.exchange.missing
     text += "Most cells missing from {age} borders: {missing.with_commas()}, in {layout}\n"
   }
 
@@ -55,12 +66,15 @@ pub fn Summary.passes(self) -> Bool { @failures == 0 }
 pub fn Summary.skip(edit self) { @skipped += 1 }
 
 pub fn Summary.add(edit self, found: Comparison) {
+  claim @before.trials == old @before.trials + [Trial { layout: found.layout, audit: found.before }]
+  claim @now.trials == old @now.trials + [Trial { layout: found.layout, audit: found.now }]
+
   @compared += 1
   if found.layout.divides_evenly() { @even_grids += 1 }
   if found.has_needless_change() { @needless_changes += 1 }
   if not found.passes() { @failures += 1 }
-  @before.add(found.layout, found.before)
-  @now.add(found.layout, found.now)
+  @before.add(Trial { layout: found.layout, audit: found.before })
+  @now.add(Trial { layout: found.layout, audit: found.now })
 }
 
 pub fn Summary.describe(self) -> Text {
