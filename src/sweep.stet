@@ -2,7 +2,7 @@
 import ./comparison { Audit, Comparison, Fault }
 import ./layout { Layout }
 import ./report
-import ./trial { Trial, has_greater_load, is_first_worst, misses_more }
+import ./trial { Trial, has_greater_load, is_first_worst, loads_are_ordered, misses_more }
 
 // The totals for one set of formulas.
 type Tally {
@@ -22,6 +22,13 @@ fn Tally.add(edit self, trial: Trial) {
   // The first layout wins a tie.
   if trial.audit.has(:uneven_load)
       and (@most_overloaded is not some(worst) or trial.outweighs(worst)) {
+    // What outweighs the worst so far outweighs them all.
+    prove every earlier in @trials {
+      if earlier.audit.has(:uneven_load) { has_greater_load(trial, earlier) }
+    } by {
+      loads_are_ordered(trial, @most_overloaded else trial, earlier)
+    }
+
     @most_overloaded = trial
   }
 

@@ -1,13 +1,21 @@
 // Ranks the layouts of a sweep, from better to worse.
+import big
 import ./comparison { Audit, Fault }
 import ./layout { Layout }
-import ./report
 
 // A layout, and what one set of formulas made of it.
 pub data Trial { layout: Layout, audit: Audit }
 
+// A load is a fraction, so this cross-multiplies. Floats would round equal loads apart, and the
+// products can outgrow an i128.
 pub fn Trial.outweighs(self, other: Trial) -> Bool {
-  report.overload(@layout, @audit) > report.overload(other.layout, other.audit)
+  claim result == has_greater_load(self, other)
+
+  @scaled_load(other.layout.cell_count()).compare(other.scaled_load(@layout.cell_count())) > 0
+}
+
+fn Trial.scaled_load(self, scale: Int) -> big.Integer {
+  big.Integer.from_int(@audit.load.heaviest).mul_int(@layout.patch_count()).mul_int(scale)
 }
 
 // Whether a's heaviest patch holds a greater multiple of an even share than b's does.
@@ -38,4 +46,24 @@ pub spec fn is_first_worst(
         if trial.audit.has(fault) { is_worse(worst, trial) }
       }
     }
+}
+
+pub proof fn loads_are_ordered(a: Trial, b: Trial, c: Trial) {
+  claim if has_greater_load(a, b) and not has_greater_load(c, b) { has_greater_load(a, c) }
+
+  fractions_are_ordered(
+    a.audit.load.heaviest * a.layout.patch_count(),
+    a.layout.cell_count(),
+    b.audit.load.heaviest * b.layout.patch_count(),
+    b.layout.cell_count(),
+    c.audit.load.heaviest * c.layout.patch_count(),
+    c.layout.cell_count(),
+  )
+}
+
+// If a/x > b/y >= c/z, then a/x > c/z.
+proof fn fractions_are_ordered(a: Int, x: Int, b: Int, y: Int, c: Int, z: Int) {
+  require x > 0, y > 0, z > 0
+
+  claim if a * y > b * x and b * z >= c * y { a * z > c * x }
 }
