@@ -47,5 +47,7 @@ For the new formulas, on every layout:
 
 The split and the lookup are proved not to overflow. The border lists' arithmetic is checked at run time, and tested at the limits.
 
+Of a sweep's layouts with uneven loads, none has a greater load than the one that's picked as the worst, and none before that one has as great a load. Loads are compared exactly. The same goes for missing border cells. Measuring each layout, the order they're taken in and printing the pick are only tested.
+
 ## What's only tested
 The C module, the command line, the reports, and the checks that `compare` and `sweep` make. The tests run the real C code, set the checks against counts of single cells, and plant mistakes for them to find.
