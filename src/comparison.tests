@@ -47,6 +47,29 @@ test "a faulty replacement fails" {
     == [:stray_cells, :unmatched_messages]
 }
 
+test "a replacement with wrong patches fails" {
+  uneven_ring = Layout { ..ring, columns: 13 }
+  expect Comparison.of(each(Faulty.wide_patch, Faulty.narrow_patch), uneven_ring).now.faults()
+    == [:uneven_load, :missing_cells, :stray_cells, :wrong_owners]
+}
+
+// The old formulas are consistent, so as a replacement they have no fault but their loads.
+test "uneven new loads are enough to fail, in either direction" {
+  layout = each(Layout { ..ring, columns: 14 }, Layout { ..ring, rows: 8, down: 3 })
+  found = Comparison.of(Old {}, layout)
+  expect found.now.faults() == [:uneven_load] and not found.has_needless_change()
+  expect not found.passes()
+}
+
+test "loads that differ by one column and one row pass" {
+  expect Comparison.of(Old {}, Layout { ..ring, columns: 13, rows: 7, down: 3 }).passes()
+}
+
+test "missing new border cells are enough to fail" {
+  found = Comparison.of(Old {}, Layout { ..ring, border: 5 })
+  expect found.now.faults() == [:missing_cells] and not found.passes()
+}
+
 test "a change to a grid that divides evenly fails" {
   same = Comparison.of(New {}, ring)
   expect same.passes()

@@ -29,4 +29,6 @@ test "each kind of mistake in a list is found" {
   expect check_all(Faulty.repeated_receive, ring) == Exchange { ..sound, stray: 2, unmatched: 1 }
   expect check_all(Faulty.lost_receive, ring)
     == Exchange { ..sound, missing: 2, short_ranks: [0], unmatched: 1 }
+  expect check_all(Faulty.foreign_receive, ring)
+    == Exchange { ..sound, missing: 4, short_ranks: [1], stray: 4, unmatched: 4 }
 }

@@ -29,10 +29,18 @@ pub type Faulty =
   | repeated_send
   | repeated_receive
   | foreign_send
+  | foreign_receive
   | wrong_owner
+  | wide_patch
+  | narrow_patch
 
 pub Faulty is Formulas {
-  fn patch(self, layout: Layout, rank: Int) -> Rect { New {}.patch(layout, rank) }
+  fn patch(self, layout: Layout, rank: Int) -> Rect {
+    var patch = New {}.patch(layout, rank)
+    if rank == 0 and self is :wide_patch { patch.columns.end += 3 }
+    if rank == 0 and self is :narrow_patch { patch.columns.end -= 1 }
+    patch
+  }
 
   fn owners(self, layout: Layout, columns: Span, row: Int) -> List<Int> {
     var owners = New {}.owners(layout, columns, row)
@@ -55,6 +63,10 @@ pub Faulty is Formulas {
     var messages = New {}.receives(layout, rank)
     if rank == 0 and self is :lost_receive { _ = messages.pop() }
     if rank == 0 and self is :repeated_receive { messages.push(messages[0]) }
+
+    // Rank 0 is told to wait for what rank 1 should.
+    if rank == 0 and self is :foreign_receive { messages.append(New {}.receives(layout, 1)) }
+    if rank == 1 and self is :foreign_receive { messages.clear() }
     messages
   }
 }

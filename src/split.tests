@@ -14,6 +14,18 @@ test "the lookup wraps around in longitude" {
   expect owner(ten_by_eleven, Int.min_value(), 0) == 0
 }
 
+test "a direction that divides evenly has the C module's boundaries, whatever the other does" (
+  small: Small,
+) {
+  any_grid = small.layout()
+  even_columns = Layout { ..any_grid, columns: small.columns * any_grid.across }
+  even_rows = Layout { ..any_grid, rows: small.rows * any_grid.down }
+  for rank in 0..any_grid.patch_count() {
+    expect patch(even_columns, rank).columns == Legacy.patch(even_columns, rank).columns
+    expect patch(even_rows, rank).rows == Legacy.patch(even_rows, rank).rows
+  }
+}
+
 test "a grid that divides evenly has the C module's patches and owners" (small: Small) {
   layout = Layout {
     columns: small.columns * small.across,

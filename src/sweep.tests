@@ -1,6 +1,7 @@
 import ./comparison { Load }
 import ./exchange { Exchange }
-import ./formulas { New }
+import ./formulas { New, Old }
+import ./helpers { Faulty }
 import ./layout { Count }
 import ./ownership { Ownership }
 
@@ -100,4 +101,45 @@ test "on the largest grids, one cell decides between two loads" {
 
   worst = if extra_cells > 0 { second } else { first }
   expect named(summary, each("Most uneven old", "Most uneven new")) == "{worst.layout}"
+}
+
+const ring = Layout { columns: 13, rows: 2, across: 3, down: 1, border: 1 }
+
+test "a layout's line names each fault of the new formulas" {
+  (faulty, faults) = each(
+    (Faulty.wrong_owner, "wrong owners"),
+    (Faulty.lost_send, "unmatched messages"),
+    (Faulty.lost_receive, "missing border cells (2), unmatched messages"),
+    (
+      Faulty.wide_patch,
+      "uneven loads (+61.5%), missing border cells (2), stray border cells, wrong owners",
+    ),
+  )
+
+  expect line(Comparison.of(faulty, ring))
+    == "13x2 3x1 --border 1: old has no faults; new has {faults}"
+}
+
+test "a summary counts the new formulas' faults apart from the old, and names their worst" {
+  var summary = Summary.new()
+  summary.add(Comparison.of(Faulty.narrow_patch, ring))
+  summary.add(Comparison.of(Faulty.wide_patch, Layout { ..ring, rows: 3 }))
+  summary.add(Comparison.of(Faulty.foreign_receive, Layout { ..ring, columns: 12 }))
+  summary.add(Comparison.of(Old {}, Layout { ..ring, columns: 14 }))
+  summary.add(Comparison.of(New {}, Layout { ..ring, columns: 5, border: 2 }))
+  expect summary.describe() == """
+    layouts, of 5, with   old  new
+    uneven loads            2    3
+    missing border cells    1    3
+    stray border cells      0    3
+    unmatched messages      0    1
+    wrong owners            0    2
+
+    Layouts that divide evenly: 1, of which 1 changed needlessly
+    Most uneven old load: +80.0%, in 5x2 3x1 --border 2
+    Most cells missing from old borders: 8, in 5x2 3x1 --border 2
+    Most uneven new load: +61.5%, in 13x3 3x1 --border 1
+    Most cells missing from new borders: 4, in 13x2 3x1 --border 1
+    The new formulas FAIL.
+    """
 }
