@@ -5,12 +5,13 @@ import ./geometry { Rect }
 import ./layout { Layout }
 import ./transfer { Transfer }
 
+// One border's cells fit in an Int, but those of four wide ones may not.
 pub data Exchange {
-  needed: Int = 0,              // cells in all the borders
-  missing: Int = 0,             // those that never arrive
+  needed: i128 = 0,             // cells in all the borders
+  missing: i128 = 0,            // those that never arrive
   short_ranks: List<Int> = [],  // the ranks that lack some
-  stray: Int = 0,               // cells that arrive, and shouldn't
-  unmatched: Int = 0,           // messages that only one side knows about
+  stray: i128 = 0,              // cells that arrive, and shouldn't
+  unmatched: i128 = 0,          // messages that only one side knows about
 }
 
 pub fn check(formulas: any Formulas, layout: Layout, patches: [Rect]) -> Exchange {
@@ -38,7 +39,7 @@ pub fn check(formulas: any Formulas, layout: Layout, patches: [Rect]) -> Exchang
 
 // How many more times each message was sent than received. Those that have paired off are
 // forgotten, so it holds a few rows of patches at a time.
-type Pairing { open: Map<Transfer, Int> = Map() }
+type Pairing { open: Map<Transfer, i128> = Map() }
 
 fn Pairing.add(edit self, message: Transfer, change: Int) {
   excess = (@open.get(message) else 0) + change

@@ -32,3 +32,14 @@ test "each kind of mistake in a list is found" {
   expect check_all(Faulty.foreign_receive, ring)
     == Exchange { ..sound, missing: 4, short_ranks: [1], stray: 4, unmatched: 4 }
 }
+
+// Each of the ten borders is 3,000,000,000 by 1,000,000,000 cells, less a tenth of the grid.
+test "totals can outgrow an Int" {
+  billion = 1_000_000_000
+  layout = Layout { columns: billion, rows: billion, across: 1, down: 10, border: billion }
+  quintillion = i128(billion) * billion
+  expect check_all(New {}, layout) == Exchange { needed: 29 * quintillion }
+
+  // The old lists reach 28 of the 100 pairs of patches, on each of three laps.
+  expect check_all(Old {}, layout).missing == 72 * 3 * quintillion / 10
+}

@@ -8,8 +8,8 @@ const batch_size = 4096
 
 // Both are 0 only if each cell is in exactly one patch, and the lookup names that patch.
 pub data Ownership {
-  unowned: Int,  // cells that aren't in the patch that the lookup names
-  surplus: Int,  // cells of a patch that the lookup doesn't give to it, or that are off the grid
+  unowned: Int,   // cells that aren't in the patch that the lookup names
+  surplus: i128,  // cells of a patch that the lookup doesn't give to it, or that are off the grid
 }
 
 pub fn Ownership.is_sound(self) -> Bool { @unowned == 0 and @surplus == 0 }
@@ -27,6 +27,6 @@ pub fn check(formulas: any Formulas, layout: Layout, patches: [Rect]) -> Ownersh
 
   Ownership {
     unowned: layout.cell_count() - agreed,
-    surplus: patches.sum(patch => patch.area()) - agreed,
+    surplus: patches.sum(patch => i128(patch.area())) - agreed,
   }
 }

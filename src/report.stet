@@ -9,6 +9,8 @@ pub fn overload(layout: Layout, audit: Audit) -> F64 {
   100.0 * (F64(audit.load.heaviest) - share) / share
 }
 
+pub fn with_commas(total: i128) -> Text { "{total}".with_commas() }
+
 pub fn percent(value: F64) -> Text { "+{value.to_fixed(1)}%" }
 
 // Each row has a title, the old figure and the new one.
@@ -25,8 +27,8 @@ fn row(found: Comparison, title: Str, figure: fn(Audit) -> Text) -> List<Text> {
   [title, figure(found.before), figure(found.now)]
 }
 
-fn count_row(found: Comparison, title: Str, count: fn(Audit) -> Int) -> List<Text> {
-  row(found, title, audit => count(audit).with_commas())
+fn count_row(found: Comparison, title: Str, count: fn(Audit) -> i128) -> List<Text> {
+  row(found, title, audit => with_commas(count(audit)))
 }
 
 fn share(part: Int, whole: Int) -> Text { "{part.with_commas()} of {whole.with_commas()}" }

@@ -49,3 +49,5 @@ test "the old gaps and the new each name their own first rank" {
     "The new formulas FAIL.",
   ]
 }
+
+expect with_commas(i128(Int.max_value()) + 1) == "9,223,372,036,854,775,808"

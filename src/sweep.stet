@@ -49,8 +49,8 @@ fn Tally.worst_cases(self, age: Str) -> Text {
   }
 
   if @most_missing is some(Trial { layout, audit }) {
-    missing = audit.exchange.missing
-    text += "Most cells missing from {age} borders: {missing.with_commas()}, in {layout}\n"
+    missing = report.with_commas(audit.exchange.missing)
+    text += "Most cells missing from {age} borders: {missing}, in {layout}\n"
   }
 
   text
@@ -103,7 +103,7 @@ fn findings(layout: Layout, audit: Audit) -> Text {
   audit.faults()
     .map(fault => match fault {
       :uneven_load => "{fault.title} ({report.percent(report.overload(layout, audit))})"
-      :missing_cells => "{fault.title} ({audit.exchange.missing.with_commas()})"
+      :missing_cells => "{fault.title} ({report.with_commas(audit.exchange.missing)})"
       :stray_cells | :unmatched_messages | :wrong_owners => "{fault.title}"
     })
     .join(", ")
