@@ -109,6 +109,7 @@ fn between(layout: Layout, from: Int, to: Int, laps: Int) -> Transfer {
 pub fn sends(layout: Layout, rank: Int) -> List<Transfer> {
   require layout.has_rank(rank)
 
+  claim never panics
   claim every transfer: Transfer {
     result.has(transfer) == (transfer.from == rank and is_due(layout, transfer))
   }
@@ -127,6 +128,7 @@ pub fn sends(layout: Layout, rank: Int) -> List<Transfer> {
 pub fn receives(layout: Layout, rank: Int) -> List<Transfer> {
   require layout.has_rank(rank)
 
+  claim never panics
   claim every transfer: Transfer {
     result.has(transfer) == (transfer.to == rank and is_due(layout, transfer))
   }
@@ -150,6 +152,15 @@ pub proof fn sends_match_receives(layout: Layout, rank: Int) {
       and layout.has_rank(awaited.from)
       and sends(layout, awaited.from).has(awaited)
   }
+}
+
+// **Tags.** A model tells messages apart by their sender, their receiver and their laps, so no two
+// of one list share all three.
+pub proof fn tags_are_unique(layout: Layout, rank: Int) {
+  require layout.has_rank(rank)
+
+  claim is_distinct(sends(layout, rank).map(message => (message.to, message.laps)))
+  claim is_distinct(receives(layout, rank).map(message => (message.from, message.laps)))
 }
 
 // Whether a position is outside the patch, between the poles, and at most `border` cells away in
