@@ -2,7 +2,7 @@
 import ./geometry { Span }
 import ./layout { Layout }
 import ./split
-import ./transfer { Transfer }
+import ./transfer { Transfer, fills }
 
 // A patch as another one sees it, which is some number of trips around the globe to the east.
 // One patch can be a neighbor on both sides, and even its own neighbor.
@@ -172,13 +172,6 @@ spec fn is_in_border(layout: Layout, rank: Int, column: Int, row: Int) -> Bool {
     and 0 <= row < layout.rows
     and own.columns.start - layout.border <= column < own.columns.end + layout.border
     and own.rows.start - layout.border <= row < own.rows.end + layout.border
-}
-
-// Whether the receiver puts one of the message's cells at this position.
-spec fn fills(layout: Layout, transfer: Transfer, column: Int, row: Int) -> Bool {
-  cells = transfer.cells
-  cells.columns.start <= column - transfer.laps * layout.columns < cells.columns.end
-    and cells.rows.start <= row < cells.rows.end
 }
 
 // **Whole borders.** Each position in a patch's border is filled by exactly one message, which

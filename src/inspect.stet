@@ -1,4 +1,5 @@
 // The commands that show the formulas' own answers: patches, owners and border lists.
+import io
 import ./arguments { BadArgument }
 import ./coverage
 import ./formulas { Formulas }
@@ -6,7 +7,7 @@ import ./geometry { Rect, Span }
 import ./layout { Layout }
 import ./legacy { Legacy }
 import ./split
-import ./transfer { Transfer }
+import ./transfer { Transfer, fills }
 
 fn with_area(cells: Rect) -> Text { "{cells} ({cells.area().with_noun("cell", "cells")})" }
 
@@ -32,9 +33,59 @@ pub fn print_owner(layout: Layout, column: Int, row: Int) {
   Console.print("column {on_grid}, row {row}: rank {now}, {change}")
 }
 
+// How the README writes the positions from first to last, which includes both.
+spec fn written(first: Int, last: Int) -> [u8] {
+  signed_decimal(first) + if first == last { [] } else { ":".bytes + signed_decimal(last) }
+}
+
+// The first and the last column that a message fills at its receiver.
+spec fn placement(layout: Layout, message: Transfer) -> (Int, Int) {
+  claim every column: Int, row: Int {
+    fills(layout, message, column, row)
+      == (result.0 <= column <= result.1 and message.cells.rows.has(row))
+  }
+
+  shift = message.laps * layout.columns
+  (message.cells.columns.start + shift, message.cells.columns.end - 1 + shift)
+}
+
+// **Placed at.** A message's line gives its cells, and then the columns that they fill, unless
+// those are the columns that they came from.
+spec fn written_contents(layout: Layout, message: Transfer) -> [u8] {
+  Rect { columns, rows } = message.cells
+  (first, last) = placement(layout, message)
+  "columns ".bytes
+    + written(columns.start, columns.end - 1)
+    + ", rows ".bytes
+    + written(rows.start, rows.end - 1)
+    + if first == columns.start { [] } else { ", placed at columns ".bytes + written(first, last) }
+}
+
 fn contents(layout: Layout, message: Transfer) -> Text {
+  claim result == written_contents(layout, message)
+
   if message.laps == 0 { return "{message.cells}" }
   "{message.cells}, placed at columns {message.destination(layout).columns}"
+}
+
+fn print_sends(layout: Layout, messages: [Transfer]) {
+  claim io.printed() == messages.flat_map(message => {
+    "send to rank {message.to}: ".bytes + written_contents(layout, message) + "\n".bytes
+  })
+
+  for message in messages {
+    Console.print("send to rank {message.to}: {contents(layout, message)}")
+  }
+}
+
+fn print_receives(layout: Layout, messages: [Transfer]) {
+  claim io.printed() == messages.flat_map(message => {
+    "receive from rank {message.from}: ".bytes + written_contents(layout, message) + "\n".bytes
+  })
+
+  for message in messages {
+    Console.print("receive from rank {message.from}: {contents(layout, message)}")
+  }
 }
 
 pub fn print_borders(formulas: any Formulas, layout: Layout, rank: Int) {
@@ -43,14 +94,9 @@ pub fn print_borders(formulas: any Formulas, layout: Layout, rank: Int) {
   }
 
   Console.print("rank {rank} owns {with_area(formulas.patch(layout, rank))}")
-  for message in formulas.sends(layout, rank) {
-    Console.print("send to rank {message.to}: {contents(layout, message)}")
-  }
-
+  print_sends(layout, formulas.sends(layout, rank))
   received = formulas.receives(layout, rank)
-  for message in received {
-    Console.print("receive from rank {message.from}: {contents(layout, message)}")
-  }
+  print_receives(layout, received)
 
   found = coverage.check(layout, rank, received, other => formulas.patch(layout, other))
   for gap in found.gaps { Console.print("missing: {with_area(gap)}") }

@@ -12,7 +12,16 @@ pub data Transfer {
   laps: Int,
 }
 
+// Whether the receiver puts one of the message's cells at this position.
+pub spec fn fills(layout: Layout, transfer: Transfer, column: Int, row: Int) -> Bool {
+  cells = transfer.cells
+  cells.columns.start <= column - transfer.laps * layout.columns < cells.columns.end
+    and cells.rows.start <= row < cells.rows.end
+}
+
 // Where the receiver puts the cells.
 pub fn Transfer.destination(self, layout: Layout) -> Rect {
+  claim every column: Int, row: Int { result.has(column, row) == fills(layout, self, column, row) }
+
   @cells.moved_east(@laps * layout.columns)
 }
