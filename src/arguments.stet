@@ -14,6 +14,18 @@ pub Pair is FromText {
   misfit = "must be two numbers from 1 to 1,000,000,000, as in 360x181"
 
   fn read(text: Str) -> Pair? {
+    claim if result is some(pair) {
+      any at in 0..text.size {
+        text[at] == 'x'
+          and pair.x == value_of_digits(text.bytes[..at], 10)
+          and pair.y == value_of_digits(text.bytes[at + 1..], 10)
+      }
+    }
+
+    claim every pair: Pair {
+      if text == "{pair.x}x{pair.y}" { result == pair }
+    }
+
     (x, y) = text.cut('x')
     Pair { x: try read_count(x), y: try read_count(try y) }
   }
@@ -21,7 +33,17 @@ pub Pair is FromText {
 
 fn read_count(digits: Str) -> Count? { Count.of(try digits.parse_digits(10)) }
 
+pub spec fn is_as_typed(layout: Layout, grid: Pair, patches: Pair, border: Int) -> Bool {
+  (layout.columns, layout.rows) == (grid.x, grid.y)
+    and (layout.across, layout.down) == (patches.x, patches.y)
+    and layout.border == border
+}
+
 pub fn to_layout(grid: Pair, patches: Pair, border: Width = 0) -> Layout {
+  claim if succeeds { is_as_typed(result, grid, patches, border) }
+  claim succeeds
+    == (patches.x <= grid.x and patches.y <= grid.y and patches.x * patches.y <= 1_000_000_000)
+
   if patches.x > grid.x or patches.y > grid.y {
     fail BadArgument { message: "a {grid} grid can't fill {patches} patches" }
   }

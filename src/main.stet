@@ -1,9 +1,10 @@
 import cli
-import ./arguments { BadArgument, Pair, to_layout }
+import ./arguments { BadArgument, Pair, is_as_typed, to_layout }
+import ./borders
 import ./comparison { Comparison }
 import ./formulas { New, Old }
 import ./inspect
-import ./layout { Width }
+import ./layout { Layout, Width }
 import ./report
 import ./series { Counts, Series }
 import ./sweep { Summary }
@@ -61,6 +62,14 @@ fn Sweep.for_each(self, visit: fn(Pair, Pair, Width)) {
   }))
 }
 
+spec fn Sweep.has(self, layout: Layout) -> Bool {
+  @columns.has(layout.columns)
+    and @rows.has(layout.rows)
+    and @across.has(layout.across)
+    and @down.has(layout.down)
+    and @border.has(layout.border)
+}
+
 fn run_sweep(options: Sweep) -> Summary {
   var summary = Summary.new()
   options.for_each((grid, patches, border) => {
@@ -83,6 +92,42 @@ fn run_sweep(options: Sweep) -> Summary {
 }
 
 fn run(command: Command) -> u8 {
+  // **As typed.** Each command works on the layout, and the cell or rank, that it was given.
+  claim before inspect.print_patches(layout) {
+    command is :split(grid, patches) and is_as_typed(layout, grid, patches, 0)
+  }
+
+  claim before inspect.print_owner(layout, column, row) {
+    command is :owner(grid, patches, typed_column, typed_row)
+      and is_as_typed(layout, grid, patches, 0)
+      and (column, row) == (typed_column, typed_row)
+  }
+
+  claim before inspect.print_borders(_, layout, rank) {
+    command is :borders(grid, patches, typed_rank, options)
+      and is_as_typed(layout, grid, patches, options.border)
+      and rank == typed_rank
+  }
+
+  claim before Comparison.of(_, layout) {
+    (command is :compare(grid, patches, options)
+        and is_as_typed(layout, grid, patches, options.border))
+      or (command is :sweep(sizes) and sizes.has(layout))
+  }
+
+  // Without --old, the lists that it prints are the ones that are proved whole and matched.
+  claim before inspect.print_sends(layout, messages) {
+    command is :borders(grid, patches, rank, options)
+      and is_as_typed(layout, grid, patches, options.border)
+      and (options.uses_old or messages == borders.sends(layout, rank))
+  }
+
+  claim before inspect.print_receives(layout, messages) {
+    command is :borders(grid, patches, rank, options)
+      and is_as_typed(layout, grid, patches, options.border)
+      and (options.uses_old or messages == borders.receives(layout, rank))
+  }
+
   match command {
     :split(grid, patches) => inspect.print_patches(to_layout(grid, patches))
     :owner(grid, patches, column, row) => inspect.print_owner(to_layout(grid, patches), column, row)

@@ -258,6 +258,24 @@ test "a sweep names the first of the layouts that miss the most cells" with scen
   )
 }
 
+// Every one of these layouts has uneven old loads, so each is listed.
+test "a sweep takes every layout once: by columns, rows, across, down, then border" with scenarios {
+  var expected = List<Text>()
+  for grid in ["23x11", "23x19", "14x11", "14x19"] {
+    for patches in ["4x3", "4x2", "3x3", "3x2"] {
+      for border in [2, 0] { expected.push("{grid} {patches} --border {border}") }
+    }
+  }
+
+  scenarios.run(main, autostart: false, () => {
+    result =
+      run_command("sweep --columns 23,14,23 --rows 11,19 --across 4,3 --down 3,2 -b 2,0 --list")
+    listed = result.stdout.lines().filter(line => line.contains(": old has"))
+    expect listed.map(line => "{line.cut(':').0}") == expected
+    expect result.stdout.contains("layouts, of 32, with")
+  })
+}
+
 test "one failing layout fails a sweep, and is named without --list" with scenarios {
   scenarios.run(main, autostart: false, () => {
     Legacy.patch.answer_next(rect(0, 3, 0, 2))

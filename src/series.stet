@@ -11,10 +11,19 @@ pub type Counts = Series where it.is_positive(), "must be at least 1"
 
 pub fn Series.is_positive(self) -> Bool { @runs.all(run => run.first > 0) }
 
+pub spec fn Series.has(self, number: Int) -> Bool {
+  opaque
+  any run in @runs {
+    run.first <= number <= run.last and (number - run.first) % run.step == 0
+  }
+}
+
 // In the order written. A number that's in several runs comes only once.
 pub fn Series.for_each(self, visit: fn(Int)) {
   for at, run in @runs {
     for number in run.first..=run.last by run.step {
+      // A caller's proof needs this, to know that each number it visits was written.
+      prove @has(number)
       if not @runs[..at].any(earlier => earlier.has(number)) { visit(number) }
     }
   }

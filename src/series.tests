@@ -16,3 +16,20 @@ test "the help's defaults read back as they're printed" {
   series = Series.parse("1:3,8,16:50:16") else panic("it's well formed")
   expect "{series}" == "1:3,8,16:50:16"
 }
+
+// Few numbers, so that runs often overlap.
+type Digit = Int where 0 <= it <= 9
+type Stride = Int where 1 <= it <= 4
+type Written = List<(Digit, Digit, Stride)> where 1 <= it.size <= 4
+
+test "each number that's written comes once, in the order written" (runs: Written) {
+  var parts = List<Text>(), expected = List<Int>()
+  for (first, length, step) in runs {
+    parts.push("{first}:{first + length}:{step}")
+    for offset in 0..=length {
+      if offset % step == 0 { expected.push_unique(first + offset) }
+    }
+  }
+
+  expect numbers(parts.join(",")) == expected
+}
