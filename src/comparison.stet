@@ -12,7 +12,25 @@ pub data Load {
   is_uneven: Bool,  // widths or heights differ by more than the one cell that can't be helped
 }
 
+// **Loads.** They're uneven exactly when some patch is two columns wider or two rows taller than
+// another, and the two figures are those of real patches that no other goes beyond.
+spec fn Load.describes(self, patches: [Rect]) -> Bool {
+  @is_uneven == (any a in patches {
+    any b in patches {
+      a.columns.length() >= b.columns.length() + 2 or a.rows.length() >= b.rows.length() + 2
+    }
+  })
+    and (every patch in patches { @lightest <= patch.cell_count() <= @heaviest })
+    and (any patch in patches { patch.cell_count() == @lightest })
+    and (any patch in patches { patch.cell_count() == @heaviest })
+}
+
 fn Load.of(patches: [Rect]) -> Load {
+  require patches.size > 0
+  proved require every patch in patches { patch.is_in_range() }
+
+  claim result.describes(patches)
+
   (lightest, heaviest) = extremes(patches, patch => patch.area())
   (narrowest, widest) = extremes(patches, patch => patch.columns.size())
   (shortest, tallest) = extremes(patches, patch => patch.rows.size())
@@ -20,6 +38,12 @@ fn Load.of(patches: [Rect]) -> Load {
 }
 
 fn extremes(patches: [Rect], measure: fn(Rect) -> Int) -> (Int, Int) {
+  require patches.size > 0
+
+  claim every patch in patches { result.0 <= measure(patch) <= result.1 }
+  claim any patch in patches { measure(patch) == result.0 }
+  claim any patch in patches { measure(patch) == result.1 }
+
   var least = measure(patches[0]), most = least
   for patch in patches {
     least = min(least, measure(patch))
@@ -32,6 +56,11 @@ fn extremes(patches: [Rect], measure: fn(Rect) -> Int) -> (Int, Int) {
 pub data Audit { load: Load, ownership: Ownership, exchange: Exchange }
 
 fn Audit.of(formulas: any Formulas, layout: Layout, patches: [Rect]) -> Audit {
+  proved require patches.size == layout.patch_count()
+  proved require every patch in patches { patch.is_in_range() }
+
+  claim result.load.describes(patches)
+
   Audit {
     load: Load.of(patches),
     ownership: ownership.check(formulas, layout, patches),

@@ -6,8 +6,12 @@ import ./legacy { Legacy }
 import ./split
 import ./transfer { Transfer }
 
+// The claims are all that the checks take for granted. An answer can be wrong in any other way.
 pub trait Formulas {
   patch(self, layout: Layout, rank: Int) -> Rect
+    require layout.has_rank(rank)
+    claim result.is_in_range()
+
   owners(self, layout: Layout, columns: Span, row: Int) -> List<Int>
   sends(self, layout: Layout, rank: Int) -> List<Transfer>
   receives(self, layout: Layout, rank: Int) -> List<Transfer>
@@ -40,5 +44,8 @@ pub New is Formulas {
 }
 
 pub fn Formulas.patches(self, layout: Layout) -> List<Rect> {
+  claim result.size == layout.patch_count()
+  claim every patch in result { patch.is_in_range() }
+
   List.filled_by(layout.patch_count(), rank => @patch(layout, rank))
 }

@@ -1,4 +1,5 @@
 // Runs and rectangles of cells.
+import ./layout { max_count }
 
 // The positions from start up to end, without end. It's empty unless start is below end.
 pub data Span { start: Int, end: Int }
@@ -6,6 +7,15 @@ pub data Span { start: Int, end: Int }
 pub fn Span.has(self, position: Int) -> Bool { @start <= position < @end }
 
 pub fn Span.size(self) -> Int { max(@end - @start, 0) }
+
+// The size, for claims to use without relying on the code that they judge.
+pub spec fn Span.length(self) -> Int {
+  if @start < @end { @end - @start } else { 0 }
+}
+
+fn Span.is_in_range(self) -> Bool {
+  -max_count <= @start <= max_count and -max_count <= @end <= max_count
+}
 
 pub fn Span.overlap(self, other: Span) -> Span {
   Span { start: max(@start, other.start), end: min(@end, other.end) }
@@ -16,6 +26,9 @@ pub fn Span.grown(self, margin: Int) -> Span { Span { start: @start - margin, en
 pub data Rect { columns: Span, rows: Span }
 
 pub fn Rect.has(self, column: Int, row: Int) -> Bool { @columns.has(column) and @rows.has(row) }
+
+// Near enough to the largest grid that its area, and its border's, fit in an Int.
+pub fn Rect.is_in_range(self) -> Bool { @columns.is_in_range() and @rows.is_in_range() }
 
 pub fn Rect.overlap(self, other: Rect) -> Rect {
   Rect { columns: @columns.overlap(other.columns), rows: @rows.overlap(other.rows) }
@@ -29,7 +42,13 @@ pub fn Rect.moved_east(self, distance: Int) -> Rect {
   Rect { ..self, columns: Span { start: @columns.start + distance, end: @columns.end + distance } }
 }
 
-pub fn Rect.area(self) -> Int { @columns.size() * @rows.size() }
+pub spec fn Rect.cell_count(self) -> Int { @columns.length() * @rows.length() }
+
+pub fn Rect.area(self) -> Int {
+  claim result == @cell_count()
+
+  @columns.size() * @rows.size()
+}
 
 pub fn Rect.is_empty(self) -> Bool { @columns.start >= @columns.end or @rows.start >= @rows.end }
 
