@@ -13,6 +13,9 @@ pub trait Formulas {
     claim result.is_in_range()
 
   owners(self, layout: Layout, columns: Span, row: Int) -> List<Int>
+    require 0 <= columns.start <= columns.end <= layout.columns and 0 <= row < layout.rows
+    claim result.size == columns.end - columns.start
+
   sends(self, layout: Layout, rank: Int) -> List<Transfer>
   receives(self, layout: Layout, rank: Int) -> List<Transfer>
 }

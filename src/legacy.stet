@@ -10,7 +10,8 @@ pub port Legacy {
 
   // The owner of each cell in part of a row. A call for each cell would take far longer.
   owners(layout: Layout, columns: Span, row: Int) readonly -> List<Int>
-    require 0 <= columns.start and columns.end <= layout.columns and 0 <= row < layout.rows
+    require 0 <= columns.start <= columns.end <= layout.columns and 0 <= row < layout.rows
+    guarded claim result.size == columns.end - columns.start
 
   sends(layout: Layout, rank: Int) readonly -> List<Transfer>
     require layout.has_rank(rank)
