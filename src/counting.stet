@@ -18,6 +18,12 @@ pub spec fn Region.has(self, column: Int, row: Int) -> Bool {
   @west <= column < @east and @north <= row < @south
 }
 
+// Whether a rectangle has some cells, and they're all in the region.
+pub spec fn Region.holds(self, piece: Rect) -> Bool {
+  @west <= piece.columns.start < piece.columns.end <= @east
+    and @north <= piece.rows.start < piece.rows.end <= @south
+}
+
 pub spec fn Region.all(self, test: fn(Int, Int) -> Bool) -> Bool {
   every row in @north..@south {
     every column in @west..@east { test(column, row) }
@@ -52,6 +58,27 @@ pub proof fn counts_nothing(region: Region, test: fn(Int, Int) -> Bool) {
 pub proof fn counts_the_rest(region: Region, test: fn(Int, Int) -> Bool) {
   claim region.count(test) + region.count((column, row) => not test(column, row))
     == max(region.east - region.west, 0) * max(region.south - region.north, 0)
+
+  spec width = max(region.east - region.west, 0)
+  prove every row in region.north..region.south {
+    region.count_in_row(row, test) + region.count_in_row(row, (x, y) => not test(x, y)) == width
+  } by {
+    sums_to_a_constant(
+      region.west,
+      region.east,
+      column => Int(test(column, row)),
+      column => Int(not test(column, row)),
+      1,
+    )
+  }
+
+  sums_to_a_constant(
+    region.north,
+    region.south,
+    row => region.count_in_row(row, test),
+    row => region.count_in_row(row, (x, y) => not test(x, y)),
+    width,
+  )
 }
 
 // If each cell that passes `whole` passes just one of the parts, their counts add up.
@@ -113,6 +140,70 @@ pub proof fn counts_alike(
   )
 }
 
+// If some pieces hold each cell that passes once, and no other, their areas add up to the count.
+pub proof fn counts_pieces(region: Region, pieces: [Rect], test: fn(Int, Int) -> Bool) {
+  require every piece in pieces { region.holds(piece) }
+  require region.all(
+    (column, row) => pieces.count(piece => region_of(piece).has(column, row))
+      == Int(test(column, row))
+  )
+
+  claim pieces.sum(piece => piece.cell_count()) == region.count(test)
+
+  counts_first_pieces(region, pieces, pieces.size)
+  counts_alike(
+    region,
+    test,
+    region,
+    (column, row) => layers(pieces, pieces.size, column, row) > 0,
+    0,
+  )
+}
+
+spec fn layers(pieces: [Rect], count: Int, column: Int, row: Int) -> Int {
+  if 0 <= count <= pieces.size {
+    pieces[..count].count(piece => region_of(piece).has(column, row))
+  } else {
+    0
+  }
+}
+
+proof fn counts_first_pieces(region: Region, pieces: [Rect], count: Int) {
+  require 0 <= count <= pieces.size
+  require every piece in pieces { region.holds(piece) }
+  require region.all((column, row) => layers(pieces, count, column, row) <= 1)
+  decreases count
+
+  claim pieces[..count].sum(piece => piece.cell_count())
+    == region.count((column, row) => layers(pieces, count, column, row) > 0)
+
+  if count == 0 {
+    counts_nothing(region, (column, row) => layers(pieces, count, column, row) > 0)
+  } else {
+    last = region_of(pieces[count - 1])
+    prove region.all(
+      (column, row) => layers(pieces, count, column, row)
+        == layers(pieces, count - 1, column, row) + Int(last.has(column, row))
+    )
+    counts_first_pieces(region, pieces, count - 1)
+    counts_add(
+      region,
+      (column, row) => layers(pieces, count, column, row) > 0,
+      (column, row) => layers(pieces, count - 1, column, row) > 0,
+      (column, row) => last.has(column, row),
+    )
+    counts_alike(
+      region,
+      (column, row) => last.has(column, row),
+      last,
+      (column, row) => last.has(column, row),
+      0,
+    )
+    counts_the_rest(last, (column, row) => last.has(column, row))
+    counts_nothing(last, (column, row) => not last.has(column, row))
+  }
+}
+
 // A term of a sum, which is 0 outside the sum's range.
 spec fn term(from: Int, to: Int, f: fn(Int) -> Int, at: Int) -> Int {
   if from <= at < to { f(at) } else { 0 }
@@ -126,6 +217,15 @@ pub proof fn sums_nothing(from: Int, to: Int, f: fn(Int) -> Int) {
   claim (range_list(from, to).sum(f) == 0) == every at in from..to { f(at) == 0 }
 
   if from < to { sums_nothing(from, to - 1, f) }
+}
+
+proof fn sums_to_a_constant(from: Int, to: Int, f: fn(Int) -> Int, g: fn(Int) -> Int, each: Int) {
+  require every at in from..to { f(at) + g(at) == each }
+  decreases to - from
+
+  claim range_list(from, to).sum(f) + range_list(from, to).sum(g) == each * max(to - from, 0)
+
+  if from < to { sums_to_a_constant(from, to - 1, f, g, each) }
 }
 
 proof fn sums_alike(

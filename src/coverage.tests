@@ -4,7 +4,7 @@ import ./helpers { Small, rect }
 // Counts the messages that land on each position, one cell at a time.
 fn expect_plain_answer(formulas: any Formulas, layout: Layout, rank: Int) -> Coverage {
   received = formulas.receives(layout, rank)
-  found = check(layout, rank, received, other => formulas.patch(layout, other))
+  found = check(Inbox.of(layout, rank, received, other => formulas.patch(layout, other)))
 
   var arrivals = Map<(Int, Int), Int>()
   for message in received {
@@ -31,7 +31,7 @@ fn expect_plain_answer(formulas: any Formulas, layout: Layout, rank: Int) -> Cov
     }
   }
 
-  expect found.needed == needed and found.missing() == missing
+  expect found.needed == needed and found.missing == missing
   expect found.stray == arrivals.values().sum() - (needed - missing)
   found
 }
@@ -50,11 +50,12 @@ const from_west = Transfer { from: 2, to: 0, cells: rect(11, 12, 0, 2), laps: -1
 const from_east = Transfer { from: 1, to: 0, cells: rect(4, 5, 0, 2), laps: 0 }
 
 fn check_ring(received: [Transfer]) -> Coverage {
-  check(ring, 0, received, rank => New {}.patch(ring, rank))
+  check(Inbox.of(ring, 0, received, rank => New {}.patch(ring, rank)))
 }
 
 test "a message that's repeated is stray" {
-  expect check_ring([from_west, from_east, from_east]) == Coverage { needed: 4, gaps: [], stray: 2 }
+  expect check_ring([from_west, from_east, from_east])
+    == Coverage { needed: 4, gaps: [], missing: 0, stray: 2 }
 }
 
 test "a wrong message fills nothing" {
@@ -66,5 +67,5 @@ test "a wrong message fills nothing" {
   )
 
   expect check_ring([wrong, from_east])
-    == Coverage { needed: 4, gaps: [rect(-1, 0, 0, 2)], stray: 2 }
+    == Coverage { needed: 4, gaps: [rect(-1, 0, 0, 2)], missing: 2, stray: 2 }
 }

@@ -2,6 +2,7 @@
 import ./coverage
 import ./formulas { Formulas }
 import ./geometry { Rect }
+import ./inbox { Inbox }
 import ./layout { Layout }
 import ./transfer { Transfer }
 
@@ -15,12 +16,14 @@ pub data Exchange {
 }
 
 pub fn check(formulas: any Formulas, layout: Layout, patches: [Rect]) -> Exchange {
+  proved require every patch in patches { patch.is_in_range() }
+
   var found = Exchange {}, pairing = Pairing {}
   for rank in 0..layout.patch_count() {
-    received = formulas.receives(layout, rank)
-    border = coverage.check(layout, rank, received, other => patches[other])
+    inbox = Inbox.of(layout, rank, formulas.receives(layout, rank), other => patches[other])
+    border = coverage.check(inbox)
     found.needed += border.needed
-    found.missing += border.missing()
+    found.missing += border.missing
     found.stray += border.stray
     if not border.gaps.is_empty() { found.short_ranks.push(rank) }
 
@@ -28,7 +31,7 @@ pub fn check(formulas: any Formulas, layout: Layout, patches: [Rect]) -> Exchang
       if message.from == rank { pairing.add(message, 1) } else { found.unmatched += 1 }
     }
 
-    for message in received {
+    for message in inbox.messages {
       if message.to == rank { pairing.add(message, -1) } else { found.unmatched += 1 }
     }
   }

@@ -52,12 +52,19 @@ pub fn Rect.area(self) -> Int {
 
 pub fn Rect.is_empty(self) -> Bool { @columns.start >= @columns.end or @rows.start >= @rows.end }
 
+pub spec fn Rect.is_part_of(self, whole: Rect) -> Bool {
+  whole.columns.start <= @columns.start < @columns.end <= whole.columns.end
+    and whole.rows.start <= @rows.start < @rows.end <= whole.rows.end
+}
+
 // What's left when a hole is cut out, as up to four rectangles.
 pub fn Rect.without(self, hole: Rect) -> List<Rect> {
   claim every column: Int, row: Int {
     result.count(piece => piece.has(column, row))
       == Int(@has(column, row) and not hole.has(column, row))
   }
+
+  claim every piece in result { piece.is_part_of(self) }
 
   cut = @overlap(hole)
   pieces: List<Rect> = if cut.is_empty() {

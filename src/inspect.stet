@@ -4,6 +4,7 @@ import ./arguments { BadArgument }
 import ./coverage
 import ./formulas { Formulas }
 import ./geometry { Rect, Span }
+import ./inbox { Inbox }
 import ./layout { Layout }
 import ./legacy { Legacy }
 import ./split
@@ -98,9 +99,9 @@ pub fn print_borders(formulas: any Formulas, layout: Layout, rank: Int) {
   received = formulas.receives(layout, rank)
   print_receives(layout, received)
 
-  found = coverage.check(layout, rank, received, other => formulas.patch(layout, other))
+  found = coverage.check(Inbox.of(layout, rank, received, other => formulas.patch(layout, other)))
   for gap in found.gaps { Console.print("missing: {with_area(gap)}") }
   Console.print(
-    "{found.missing().with_commas()} of {found.needed.with_commas()} border cells are missing"
+    "{found.missing.with_commas()} of {found.needed.with_commas()} border cells are missing"
   )
 }
