@@ -1,0 +1,98 @@
+// Pairs each message that a rank is told to send with one that a rank is told to receive.
+import ./transfer { Transfer }
+
+// What one rank is told.
+pub data Lists { sends: List<Transfer>, receives: List<Transfer> }
+
+// How many more times a message is in its sender's list than in its receiver's. `all` is by rank.
+pub spec fn excess(all: [Lists], message: Transfer) -> Int {
+  sent = if 0 <= message.from < all.size { all[message.from].sends.count_of(message) } else { 0 }
+  awaited = if 0 <= message.to < all.size { all[message.to].receives.count_of(message) } else { 0 }
+  sent - awaited
+}
+
+// How many messages are in the list of a rank that isn't their sender, or isn't their receiver.
+pub spec fn misfiled(all: [Lists]) -> Int {
+  claim result >= 0
+  claim (result == 0) == every rank, lists in all {
+    (every sent in lists.sends { sent.from == rank })
+      and every awaited in lists.receives { awaited.to == rank }
+  }
+
+  lists = all.last() else return 0
+  rank = all.size - 1
+  misfiled(all[..rank])
+    + lists.sends.count(sent => sent.from != rank)
+    + lists.receives.count(awaited => awaited.to != rank)
+}
+
+// Each rank is told only of its own messages, and each message is sent as often as it's awaited.
+pub spec fn is_matched(all: [Lists]) -> Bool {
+  misfiled(all) == 0 and every message: Transfer { excess(all, message) == 0 }
+}
+
+// Those that have paired off are forgotten, so it holds a few rows of patches at a time.
+pub type Pairing {
+  open: Map<Transfer, i128> = Map(),
+  misfiled: i128 = 0,
+  pub readonly added: ProofOnly<List<Lists>> = proof_only([]),
+}
+  claim @misfiled == misfiled(@added)
+  claim every message: Transfer { (@open.get(message) else 0) == excess(@added, message) }
+
+pub fn Pairing.new() -> Pairing {
+  claim result.added.size == 0
+
+  Pairing {}
+}
+
+pub fn Pairing.add(edit self, rank: Int, lists: Lists) {
+  proved require rank == @added.size
+
+  claim @added == old @added + [lists]
+
+  for at, message in lists.sends {
+    invariant @misfiled == old @misfiled + lists.sends[..at].count(sent => sent.from != rank)
+    invariant every other: Transfer {
+      (@open.get(other) else 0)
+        == excess(@added, other)
+          + if other.from == rank { lists.sends[..at].count_of(other) } else { 0 }
+    }
+
+    if message.from == rank { adjust(edit @open, message, 1) } else { @misfiled += 1 }
+  }
+
+  for at, message in lists.receives {
+    invariant @misfiled
+      == old @misfiled
+        + lists.sends.count(sent => sent.from != rank)
+        + lists.receives[..at].count(awaited => awaited.to != rank)
+    invariant every other: Transfer {
+      (@open.get(other) else 0)
+        == excess(@added, other)
+          + (if other.from == rank { lists.sends.count_of(other) } else { 0 })
+          - if other.to == rank { lists.receives[..at].count_of(other) } else { 0 }
+    }
+
+    if message.to == rank { adjust(edit @open, message, -1) } else { @misfiled += 1 }
+  }
+
+  @added = proof_only(@added + [lists])
+}
+
+fn adjust(edit open: Map<Transfer, i128>, message: Transfer, change: Int) {
+  claim every other: Transfer {
+    (open.get(other) else 0)
+      == ((old open).get(other) else 0) + if other == message { change } else { 0 }
+  }
+
+  excess = (open.get(message) else 0) + change
+  if excess == 0 { _ = open.swap_remove(message) } else { open[message] = excess }
+}
+
+pub fn Pairing.unmatched(self) -> i128 {
+  claim result >= 0
+  claim (result == 0) == is_matched(@added)
+
+  @misfiled + @open.values().sum(excess => excess.abs())
+}
