@@ -1,9 +1,10 @@
 // Checks one layout under the old formulas and the new, and finds what changed.
-import ./exchange { Exchange }
+import ./exchange { Exchange, has_listed }
 import ./formulas { Formulas, Old }
 import ./geometry { Rect }
 import ./layout { Layout }
-import ./ownership { Ownership }
+import ./ownership { Lookup, Ownership, has_answered_as }
+import ./pairing { Lists }
 
 // A patch's load is its number of cells.
 pub data Load {
@@ -55,11 +56,18 @@ fn extremes(patches: [Rect], measure: fn(Rect) -> Int) -> (Int, Int) {
 
 pub data Audit { load: Load, ownership: Ownership, exchange: Exchange }
 
-fn Audit.of(formulas: any Formulas, layout: Layout, patches: [Rect]) -> Audit {
+fn Audit.of<F: Formulas>(formulas: F, layout: Layout, patches: [Rect]) -> Audit {
   proved require patches.size == layout.patch_count()
   proved require every patch in patches { patch.is_in_range() }
 
   claim result.load.describes(patches)
+  claim every lookup: Lookup {
+    if has_answered_as(lookup) { result.ownership.describes(layout, patches, lookup) }
+  }
+
+  claim every all: List<Lists> {
+    if has_listed(layout, all) { result.exchange.describes(layout, patches, all) }
+  }
 
   Audit {
     load: Load.of(patches),
@@ -77,7 +85,17 @@ pub table Fault      | title: Str {
   wrong_owners       | "wrong owners"
 }
 
+pub spec fn Audit.shows(self, fault: Fault) -> Bool {
+  (fault is :uneven_load and @load.is_uneven)
+    or (fault is :missing_cells and @exchange.missing > 0)
+    or (fault is :stray_cells and @exchange.stray > 0)
+    or (fault is :unmatched_messages and @exchange.unmatched > 0)
+    or (fault is :wrong_owners and (@ownership.unowned != 0 or @ownership.surplus != 0))
+}
+
 pub fn Audit.has(self, fault: Fault) -> Bool {
+  claim result == @shows(fault)
+
   match fault {
     :uneven_load => @load.is_uneven
     :missing_cells => @exchange.missing > 0
@@ -87,7 +105,11 @@ pub fn Audit.has(self, fault: Fault) -> Bool {
   }
 }
 
-pub fn Audit.faults(self) -> List<Fault> { Fault.all.filter(fault => @has(fault)) }
+pub fn Audit.faults(self) -> List<Fault> {
+  claim every fault: Fault { result.count_of(fault) == Int(@shows(fault)) }
+
+  Fault.all.filter(fault => @has(fault))
+}
 
 pub data Comparison {
   layout: Layout,
@@ -98,12 +120,34 @@ pub data Comparison {
   changed_lists: Int,    // ranks that send or receive something else now
 }
 
-pub fn Comparison.of(replacement: any Formulas, layout: Layout) -> Comparison {
+// How many of the first `count` ranks have another patch now.
+spec fn changes(before: [Rect], now: [Rect], count: Int) -> Int {
+  range_list(0, count).count(rank => now.get(rank) != before.get(rank))
+}
+
+// Whether this is an audit of the patches that F gave for this layout.
+spec fn was_audited<F: Formulas>(layout: Layout, audit: Audit) -> Bool {
+  any Audit.of<F>(_, audited, patches) returned found {
+    audited == layout and found == audit and Formulas.patches<F>(_, layout) returned patches
+  }
+}
+
+pub fn Comparison.of<F: Formulas>(replacement: F, layout: Layout) -> Comparison {
+  claim result.layout == layout
+  claim was_audited<Old>(layout, result.before) and was_audited<F>(layout, result.now)
+  claim any Formulas.patches<Old>(_, _) returned before {
+    any Formulas.patches<F>(_, _) returned now {
+      result.changed_patches == changes(before, now, now.size)
+    }
+  }
+
   old_patches = Old {}.patches(layout)
   new_patches = replacement.patches(layout)
 
   var kept_cells = 0, changed_patches = 0, changed_lists = 0
   for rank, patch in new_patches {
+    invariant changed_patches == changes(old_patches, new_patches, rank)
+
     kept_cells += patch.overlap(old_patches[rank]).area()
     if patch != old_patches[rank] { changed_patches += 1 }
     if replacement.sends(layout, rank) != Old {}.sends(layout, rank)
@@ -129,4 +173,13 @@ pub fn Comparison.has_needless_change(self) -> Bool {
 }
 
 // Only the replacement is judged. The old module's faults are expected.
-pub fn Comparison.passes(self) -> Bool { @now.faults().is_empty() and not @has_needless_change() }
+pub fn Comparison.passes(self) -> Bool {
+  claim result == (not @has_needless_change() and every fault: Fault { not @now.shows(fault) })
+
+  // Nobody is told to adopt formulas that move a boundary of a grid that divides evenly.
+  claim if result and @layout.columns % @layout.across == 0 and @layout.rows % @layout.down == 0 {
+    @changed_patches <= 0
+  }
+
+  @now.faults().is_empty() and not @has_needless_change()
+}

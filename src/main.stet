@@ -70,7 +70,14 @@ spec fn Sweep.has(self, layout: Layout) -> Bool {
     and @border.has(layout.border)
 }
 
+spec fn has_failure() -> Bool {
+  any Comparison.of<New>(_, _) returned found { not found.passes() }
+}
+
 fn run_sweep(options: Sweep) -> Summary {
+  claim if succeeds { result.passes() == not has_failure() }
+  claim after Comparison.of<New>(_, _) returned found { Summary.add(_, found) called }
+
   var summary = Summary.new()
   options.for_each((grid, patches, border) => {
     layout = to_layout(grid, patches, border) catch BadArgument(_) {
@@ -113,6 +120,11 @@ fn run(command: Command) -> u8 {
     (command is :compare(grid, patches, options)
         and is_as_typed(layout, grid, patches, options.border))
       or (command is :sweep(sizes) and sizes.has(layout))
+  }
+
+  // **Verdict.** It exits with 1 if any comparison fails, and with 0 if none does.
+  claim if succeeds {
+    result == if has_failure() { 1 } else { 0 }
   }
 
   // Without --old, the lists that it prints are the ones that are proved whole and matched.

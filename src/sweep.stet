@@ -11,13 +11,17 @@ type Tally {
   most_missing: Trial? = none,
   trials: ProofOnly<List<Trial>> = proof_only([]),  // all that were added, in order
 }
+  claim every fault: Fault {
+    (@layouts_with.get(fault) else 0)
+      == min(@trials.count(trial => trial.audit.shows(fault)), Int.max_value())
+  }
   claim is_first_worst(@most_overloaded, @trials, :uneven_load, has_greater_load)
   claim is_first_worst(@most_missing, @trials, :missing_cells, misses_more)
 
 fn Tally.add(edit self, trial: Trial) {
   claim @trials == old @trials + [trial]
 
-  for fault in trial.audit.faults() { @layouts_with.increment(fault) }
+  count_each(edit @layouts_with, trial.audit.faults())
 
   // The first layout wins a tie.
   if trial.audit.has(:uneven_load)
@@ -37,6 +41,22 @@ fn Tally.add(edit self, trial: Trial) {
   }
 
   @trials = proof_only(@trials + [trial])
+}
+
+fn count_each(edit counts: Map<Fault, Int>, faults: [Fault]) {
+  claim every fault: Fault {
+    (counts.get(fault) else 0)
+      == min(((old counts).get(fault) else 0) + faults.count_of(fault), Int.max_value())
+  }
+
+  for at, found in faults {
+    invariant every fault: Fault {
+      (counts.get(fault) else 0)
+        == min(((old counts).get(fault) else 0) + faults[..at].count_of(fault), Int.max_value())
+    }
+
+    counts.increment(found)
+  }
 }
 
 fn Tally.count(self, fault: Fault) -> Text { (@layouts_with.get(fault) else 0).with_commas() }
@@ -65,8 +85,13 @@ pub type Summary {
   before: Tally = Tally {},
   now: Tally = Tally {},
 }
+  claim 0 <= @failures
 
-pub fn Summary.new() -> Summary { Summary {} }
+pub fn Summary.new() -> Summary {
+  claim result.passes()
+
+  Summary {}
+}
 
 pub fn Summary.passes(self) -> Bool { @failures == 0 }
 
@@ -75,6 +100,7 @@ pub fn Summary.skip(edit self) { @skipped += 1 }
 pub fn Summary.add(edit self, found: Comparison) {
   claim @before.trials == old @before.trials + [Trial { layout: found.layout, audit: found.before }]
   claim @now.trials == old @now.trials + [Trial { layout: found.layout, audit: found.now }]
+  claim @passes() == (old @passes() and found.passes())
 
   @compared += 1
   if found.layout.divides_evenly() { @even_grids += 1 }
