@@ -1,5 +1,9 @@
 // The new border lists. Each patch works out its own two lists, as its processor would.
+part proofs/borders
+
+import ./counting { region_of }
 import ./geometry { Span }
+import ./inbox { Inbox }
 import ./layout { Layout }
 import ./split
 import ./transfer { Transfer, fills }
@@ -209,6 +213,36 @@ pub proof fn border_is_filled_once(layout: Layout, rank: Int, column: Int, row: 
     prove is_due(layout, message)
     prove messages.has(message)
   }
+}
+
+// Whether an inbox has the new formulas' patches and messages.
+spec fn is_new(inbox: Inbox) -> Bool {
+  require inbox.layout.has_rank(inbox.rank)
+
+  inbox.own == split.patch(inbox.layout, inbox.rank)
+    and receives(inbox.layout, inbox.rank) returns _
+    and inbox.messages == receives(inbox.layout, inbox.rank)
+    and every at, message in inbox.messages {
+      inbox.layout.has_rank(message.from)
+        and inbox.senders[at] == split.patch(inbox.layout, message.from)
+    }
+}
+
+// **No false alarm.** The coverage check has its own idea of a border, and agrees that these lists
+// leave nothing missing and bring nothing stray.
+pub proof fn pass_the_coverage_check(inbox: Inbox) {
+  require inbox.layout.has_rank(inbox.rank), is_new(inbox)
+
+  claim inbox.missing() == 0 and inbox.stray() == 0
+
+  nothing_is_missing(inbox)
+  prove every at, message in inbox.messages {
+    region_of(message.cells).all((column, row) => inbox.is_useful(at, column, row))
+  } by {
+    nothing_is_stray(inbox, at)
+  }
+
+  inbox.has_none_stray()
 }
 
 proof fn comes_from_the_owner(layout: Layout, message: Transfer, column: Int, row: Int) {

@@ -1,0 +1,60 @@
+// Why the coverage check finds no fault in the new border lists.
+part of borders
+
+proof fn each_position_is_delivered_once(inbox: Inbox, column: Int, row: Int) {
+  require inbox.layout.has_rank(inbox.rank), is_new(inbox)
+  require Int.min_value() <= column <= Int.max_value(), Int.min_value() <= row <= Int.max_value()
+
+  claim not inbox.lacks_after(inbox.messages.size, column, row)
+  claim every at, message in inbox.messages {
+    if fills(inbox.layout, message, column, row) {
+      inbox.lacks_after(at, column, row) and inbox.delivers(at, column, row)
+    }
+  }
+
+  border_is_filled_once(inbox.layout, inbox.rank, column, row)
+  prove inbox.needs(column, row) == is_in_border(inbox.layout, inbox.rank, column, row)
+  prove every at, message in inbox.messages {
+    inbox.delivers(at, column, row) == fills(inbox.layout, message, column, row)
+  } by {
+    prove inbox.messages.has(message)
+    prove is_due(inbox.layout, message)
+  }
+}
+
+proof fn nothing_is_missing(inbox: Inbox) {
+  require inbox.layout.has_rank(inbox.rank), is_new(inbox)
+
+  claim inbox.missing() == 0
+
+  spec reach = inbox.reach()
+  prove every row in reach.north..reach.south {
+    every column in reach.west..reach.east {
+      not inbox.lacks_after(inbox.messages.size, column, row)
+    }
+  } by {
+    each_position_is_delivered_once(inbox, column, row)
+  }
+
+  inbox.has_none_missing()
+}
+
+proof fn nothing_is_stray(inbox: Inbox, at: Int) {
+  require inbox.layout.has_rank(inbox.rank), is_new(inbox), 0 <= at < inbox.messages.size
+
+  spec cells = region_of(inbox.messages[at].cells)
+
+  claim cells.all((column, row) => inbox.is_useful(at, column, row))
+
+  prove inbox.messages.has(inbox.messages[at])
+  prove is_due(inbox.layout, inbox.messages[at])
+  prove every row in cells.north..cells.south {
+    every column in cells.west..cells.east { inbox.is_useful(at, column, row) }
+  } by {
+    each_position_is_delivered_once(
+      inbox,
+      column + inbox.messages[at].laps * inbox.layout.columns,
+      row,
+    )
+  }
+}
