@@ -1,12 +1,13 @@
 // The new border lists. Each patch works out its own two lists, as its processor would.
 part proofs/borders
 
+import ./coverage
 import ./counting { region_of }
 import ./geometry { Span }
 import ./inbox { Inbox }
-import ./layout { Layout }
+import ./layout { Layout, max_count }
 import ./split
-import ./transfer { Transfer, fills }
+import ./transfer { Transfer, are_in_range, fills }
 
 // A patch as another one sees it, which is some number of trips around the globe to the east.
 // One patch can be a neighbor on both sides, and even its own neighbor.
@@ -106,6 +107,12 @@ fn neighbors(layout: Layout, rank: Int) -> List<Neighbor> {
 }
 
 fn between(layout: Layout, from: Int, to: Int, laps: Int) -> Transfer {
+  require layout.has_rank(from), layout.has_rank(to)
+  proved require -2 * max_count <= laps <= 2 * max_count
+
+  claim result.from == from and result.to == to and result.laps == laps
+  claim if is_in_reach(layout, from, to, laps) { is_due(layout, result) }
+
   reach = split.patch(layout, to).grown(layout.border).moved_east(-laps * layout.columns)
   Transfer { from, to, cells: split.patch(layout, from).overlap(reach), laps }
 }
@@ -126,7 +133,17 @@ pub fn sends(layout: Layout, rank: Int) -> List<Transfer> {
     }
   }
 
-  neighbors(layout, rank).map(neighbor => between(layout, rank, neighbor.rank, -neighbor.laps))
+  found = neighbors(layout, rank)
+  prove every neighbor in found { is_in_reach(layout, rank, neighbor.rank, -neighbor.laps) }
+  messages = found.map(neighbor => between(layout, rank, neighbor.rank, -neighbor.laps))
+  prove every message in messages { message.from == rank and is_due(layout, message) }
+  prove every transfer: Transfer {
+    if transfer.from == rank and is_due(layout, transfer) { messages.has(transfer) }
+  } by {
+    prove found.has(Neighbor { rank: transfer.to, laps: -transfer.laps })
+  }
+
+  messages
 }
 
 pub fn receives(layout: Layout, rank: Int) -> List<Transfer> {

@@ -40,6 +40,7 @@ fn Load.of(patches: [Rect]) -> Load {
 
 fn extremes(patches: [Rect], measure: fn(Rect) -> Int) -> (Int, Int) {
   require patches.size > 0
+  proved require every patch in patches { patch.is_in_range() }
 
   claim every patch in patches { result.0 <= measure(patch) <= result.1 }
   claim any patch in patches { measure(patch) == result.0 }
@@ -115,7 +116,7 @@ pub data Comparison {
   layout: Layout,
   before: Audit,
   now: Audit,
-  moved_cells: Int,      // cells that have another owner now
+  moved_cells: i128,     // cells that have another owner now
   changed_patches: Int,  // ranks whose boundaries changed
   changed_lists: Int,    // ranks that send or receive something else now
 }
@@ -144,8 +145,9 @@ pub fn Comparison.of<F: Formulas>(replacement: F, layout: Layout) -> Comparison 
   old_patches = Old {}.patches(layout)
   new_patches = replacement.patches(layout)
 
-  var kept_cells = 0, changed_patches = 0, changed_lists = 0
+  var kept_cells = i128(0), changed_patches = 0, changed_lists = 0
   for rank, patch in new_patches {
+    invariant 0 <= kept_cells <= rank * 4_000_000_000_000_000_000
     invariant changed_patches == changes(old_patches, new_patches, rank)
 
     kept_cells += patch.overlap(old_patches[rank]).area()

@@ -95,6 +95,19 @@ pub proof fn counts_add(
   claim region.count(whole) == region.count(first) + region.count(second)
 }
 
+pub proof fn counts_at_most(
+  region: Region,
+  part: fn(Int, Int) -> Bool,
+  whole: fn(Int, Int) -> Bool,
+) {
+  require region.all((column, row) => not part(column, row) or whole(column, row))
+
+  claim region.count(part) <= region.count(whole)
+
+  counts_add(region, whole, part, (column, row) => whole(column, row) and not part(column, row))
+  counts_nothing(region, (column, row) => whole(column, row) and not part(column, row))
+}
+
 // Two counts are equal if the same cells pass in both, once those of `a` are moved east by `shift`.
 pub proof fn counts_alike(
   a: Region,

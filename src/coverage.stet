@@ -6,7 +6,7 @@ import ./counting { region_of }
 import ./geometry { Rect, Span }
 import ./inbox { Inbox }
 import ./layout { Layout }
-import ./transfer { Transfer }
+import ./transfer { Transfer, are_in_range }
 
 pub data Coverage {
   needed: Int,       // cells in the border
@@ -16,14 +16,32 @@ pub data Coverage {
 }
 
 fn area(pieces: [Rect]) -> Int {
+  proved require every piece in pieces { piece.is_measurable() }
+  proved require pieces.sum(piece => piece.cell_count()) <= Int.max_value()
+
   claim result == pieces.sum(piece => piece.cell_count())
 
-  pieces.sum(piece => piece.area())
+  Int(pieces.sum(piece => i128(piece.area())))
 }
 
-fn border(layout: Layout, patch: Rect) -> List<Rect> {
-  reach = patch.grown(layout.border)
-  Rect { ..reach, rows: reach.rows.overlap(Span { start: 0, end: layout.rows }) }.without(patch)
+fn cells_in(messages: [Transfer]) -> Int {
+  proved require are_in_range(messages)
+
+  claim result == messages.sum(message => message.cells.cell_count())
+
+  total = messages.sum(message => i128(message.cells.area()))
+  prove total == messages.sum(message => message.cells.cell_count())
+  Int(total)
+}
+
+fn border(inbox: Inbox) -> List<Rect> {
+  proved require inbox.own.is_in_range()
+
+  claim are_gaps_after(inbox, 0, result)
+
+  reach = inbox.own.grown(inbox.layout.border)
+  rows = reach.rows.overlap(Span { start: 0, end: inbox.layout.rows })
+  Rect { ..reach, rows }.without(inbox.own)
 }
 
 fn cut_out(pieces: [Rect], hole: Rect) -> List<Rect> {
@@ -46,20 +64,12 @@ pub spec fn are_gaps_after(inbox: Inbox, count: Int, gaps: [Rect]) -> Bool {
   }
 }
 
-pub fn check(inbox: Inbox) -> Coverage {
-  proved require inbox.own.is_in_range()
+fn find_gaps(inbox: Inbox, take whole: List<Rect>) -> List<Rect> {
+  proved require inbox.is_in_range(), are_gaps_after(inbox, 0, whole)
 
-  // **Coverage.** The gaps are the missing cells, and the figures are what counting the cells one
-  // by one would give.
-  claim are_gaps_after(inbox, inbox.messages.size, result.gaps)
-  claim result.needed == inbox.needed()
-  claim result.missing == inbox.missing()
-  claim result.stray == inbox.stray()
-  claim result.gaps.is_empty() == (result.missing == 0)
+  claim are_gaps_after(inbox, inbox.messages.size, result)
 
-  var gaps = border(inbox.layout, inbox.own)
-  proof gaps_add_up(inbox, 0, gaps)
-  needed = area(gaps)
+  var gaps = whole
   for at, message in inbox.messages {
     invariant are_gaps_after(inbox, at, gaps)
 
@@ -70,9 +80,28 @@ pub fn check(inbox: Inbox) -> Coverage {
     gaps = cut_out(gaps, owned.destination(inbox.layout))
   }
 
+  gaps
+}
+
+pub fn check(inbox: Inbox) -> Coverage {
+  proved require inbox.is_in_range()
+
+  // **Coverage.** The gaps are the missing cells, and the figures are what counting the cells one
+  // by one would give.
+  claim are_gaps_after(inbox, inbox.messages.size, result.gaps)
+  claim result.needed == inbox.needed()
+  claim result.missing == inbox.missing()
+  claim result.stray == inbox.stray()
+  claim result.gaps.is_empty() == (result.missing == 0)
+  claim every gap in result.gaps { gap.is_measurable() }
+
+  proof figures_add_up(inbox)
+  whole = border(inbox)
+  proof gaps_add_up(inbox, 0, whole)
+  needed = area(whole)
+  gaps = find_gaps(inbox, whole)
   proof gaps_add_up(inbox, inbox.messages.size, gaps)
-  proof stray_of_first(inbox, inbox.messages.size)
   missing = area(gaps)
-  arrived = inbox.messages.sum(message => message.cells.area())
-  Coverage { needed, gaps, missing, stray: arrived - (needed - missing) }
+  prove needed == inbox.needed() and missing == inbox.missing()
+  Coverage { needed, gaps, missing, stray: cells_in(inbox.messages) - (needed - missing) }
 }

@@ -45,6 +45,8 @@ pub spec fn Exchange.describes(self, layout: Layout, patches: [Rect], all: [List
 
 // A claim can't name the calls of a trait's member, so the check makes them through this.
 fn ask(formulas: any Formulas, layout: Layout, rank: Int) -> Lists {
+  require layout.has_rank(rank)
+
   Lists { sends: formulas.sends(layout, rank), receives: formulas.receives(layout, rank) }
 }
 
@@ -80,7 +82,7 @@ pub fn check(formulas: any Formulas, layout: Layout, patches: [Rect]) -> Exchang
     }
 
     border = coverage.check(inbox)
-    proof inbox.has_none_missing()
+    proof coverage.figures_add_up(inbox)
     found.needed += border.needed
     found.missing += border.missing
     found.stray += border.stray

@@ -1,12 +1,20 @@
 // Runs and rectangles of cells.
 import ./layout { max_count }
 
+pub spec fn fits(number: Int) -> Bool { Int.min_value() <= number <= Int.max_value() }
+
 // The positions from start up to end, without end. It's empty unless start is below end.
 pub data Span { start: Int, end: Int }
 
 pub fn Span.has(self, position: Int) -> Bool { @start <= position < @end }
 
-pub fn Span.size(self) -> Int { max(@end - @start, 0) }
+pub fn Span.size(self) -> Int {
+  proved require fits(@end - @start)
+
+  claim result == @length()
+
+  max(@end - @start, 0)
+}
 
 // The size, for claims to use without relying on the code that they judge.
 pub spec fn Span.length(self) -> Int {
@@ -21,7 +29,11 @@ pub fn Span.overlap(self, other: Span) -> Span {
   Span { start: max(@start, other.start), end: min(@end, other.end) }
 }
 
-pub fn Span.grown(self, margin: Int) -> Span { Span { start: @start - margin, end: @end + margin } }
+pub fn Span.grown(self, margin: Int) -> Span {
+  proved require @is_in_range(), 0 <= margin <= max_count
+
+  Span { start: @start - margin, end: @end + margin }
+}
 
 pub data Rect { columns: Span, rows: Span }
 
@@ -30,21 +42,33 @@ pub fn Rect.has(self, column: Int, row: Int) -> Bool { @columns.has(column) and 
 // Near enough to the largest grid that its area, and its border's, fit in an Int.
 pub fn Rect.is_in_range(self) -> Bool { @columns.is_in_range() and @rows.is_in_range() }
 
+pub type Patch = Rect where it.is_in_range()
+
 pub fn Rect.overlap(self, other: Rect) -> Rect {
   Rect { columns: @columns.overlap(other.columns), rows: @rows.overlap(other.rows) }
 }
 
 pub fn Rect.grown(self, margin: Int) -> Rect {
+  proved require @is_in_range(), 0 <= margin <= max_count
+
   Rect { columns: @columns.grown(margin), rows: @rows.grown(margin) }
 }
 
 pub fn Rect.moved_east(self, distance: Int) -> Rect {
+  proved require fits(@columns.start + distance), fits(@columns.end + distance)
+
   Rect { ..self, columns: Span { start: @columns.start + distance, end: @columns.end + distance } }
 }
 
 pub spec fn Rect.cell_count(self) -> Int { @columns.length() * @rows.length() }
 
+pub spec fn Rect.is_measurable(self) -> Bool {
+  fits(@columns.end - @columns.start) and fits(@rows.end - @rows.start) and fits(@cell_count())
+}
+
 pub fn Rect.area(self) -> Int {
+  proved require @is_measurable()
+
   claim result == @cell_count()
 
   @columns.size() * @rows.size()
@@ -84,7 +108,8 @@ pub fn Rect.without(self, hole: Rect) -> List<Rect> {
 // People see the first and the last position, as in Fortran.
 Span is Shown {
   fn text(self) -> Text {
-    if @size() == 1 { "{@start}" } else { "{@start}:{@end - 1}" }
+    last = i128(@end) - 1
+    if last == @start { "{@start}" } else { "{@start}:{last}" }
   }
 }
 

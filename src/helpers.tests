@@ -1,5 +1,5 @@
 import ./formulas { Formulas, New }
-import ./geometry { Rect, Span }
+import ./geometry { Patch, Rect, Span }
 import ./layout { Layout }
 import ./transfer { Transfer }
 
@@ -35,7 +35,7 @@ pub type Faulty =
   | narrow_patch
 
 pub Faulty is Formulas {
-  fn patch(self, layout: Layout, rank: Int) -> Rect {
+  fn patch(self, layout: Layout, rank: Int) -> Patch {
     var patch = New {}.patch(layout, rank)
     if rank == 0 and self is :wide_patch { patch.columns.end += 3 }
     if rank == 0 and self is :narrow_patch { patch.columns.end -= 1 }

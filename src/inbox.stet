@@ -1,8 +1,8 @@
 // What one rank is told to receive, and what it means for a cell of that to be missing or stray.
 import ./counting { Region, region_of }
-import ./geometry { Rect }
+import ./geometry { Patch, Rect }
 import ./layout { Layout }
-import ./transfer { Transfer, fills }
+import ./transfer { Transfer, are_in_range, fills }
 
 pub data Inbox {
   layout: Layout,
@@ -12,14 +12,25 @@ pub data Inbox {
   senders: List<Rect?>,  // the patch of each message's sender, if there is such a rank
 } where senders.size == messages.size
 
+pub spec fn Inbox.is_in_range(self) -> Bool {
+  @own.is_in_range() and are_in_range(@messages) and every sender in @senders {
+    if sender is some(patch) { patch.is_in_range() }
+  }
+}
+
 // `patch_of` gives any rank's patch, and `messages` is this rank's list.
 pub fn Inbox.of(
   layout: Layout,
   rank: Int,
   take messages: List<Transfer>,
-  patch_of: fn(Int) -> Rect,
+  patch_of: fn(Int) -> Patch,
 ) -> Inbox {
-  senders = messages.map(message => if layout.has_rank(message.from) {
+  require layout.has_rank(rank)
+  proved require are_in_range(messages)
+
+  claim result.is_in_range()
+
+  senders: List<Rect?> = messages.map(message => if layout.has_rank(message.from) {
     some(patch_of(message.from))
   } else {
     none

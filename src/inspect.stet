@@ -2,20 +2,23 @@
 import io
 import ./arguments { BadArgument }
 import ./coverage
-import ./formulas { Formulas }
+import ./formulas { Formulas, Old }
 import ./geometry { Rect, Span }
 import ./inbox { Inbox }
 import ./layout { Layout }
-import ./legacy { Legacy }
 import ./split
 import ./transfer { Transfer, fills }
 
-fn with_area(cells: Rect) -> Text { "{cells} ({cells.area().with_noun("cell", "cells")})" }
+fn with_area(cells: Rect) -> Text {
+  proved require cells.is_measurable()
+
+  "{cells} ({cells.area().with_noun("cell", "cells")})"
+}
 
 pub fn print_patches(layout: Layout) {
   for rank in 0..layout.patch_count() {
     now = split.patch(layout, rank)
-    before = Legacy.patch(layout, rank)
+    before = Old {}.patch(layout, rank)
     change = if now == before { "as before" } else { "was {with_area(before)}" }
     Console.print("rank {rank}: {with_area(now)}, {change}")
   }
@@ -28,7 +31,7 @@ pub fn print_owner(layout: Layout, column: Int, row: Int) {
 
   // The old lookup only takes columns that are on the grid.
   on_grid = column.floor_mod(layout.columns)
-  before = Legacy.owners(layout, Span { start: on_grid, end: on_grid + 1 }, row)[0]
+  before = Old {}.owners(layout, Span { start: on_grid, end: on_grid + 1 }, row)[0]
   now = split.owner(layout, column, row)
   change = if now == before { "as before" } else { "was rank {before}" }
   Console.print("column {on_grid}, row {row}: rank {now}, {change}")
@@ -63,6 +66,8 @@ spec fn written_contents(layout: Layout, message: Transfer) -> [u8] {
 }
 
 fn contents(layout: Layout, message: Transfer) -> Text {
+  proved require message.is_in_range()
+
   claim result == written_contents(layout, message)
 
   if message.laps == 0 { return "{message.cells}" }
@@ -70,6 +75,8 @@ fn contents(layout: Layout, message: Transfer) -> Text {
 }
 
 fn print_sends(layout: Layout, messages: [Transfer]) {
+  proved require every message in messages { message.is_in_range() }
+
   claim io.printed() == messages.flat_map(message => {
     "send to rank {message.to}: ".bytes + written_contents(layout, message) + "\n".bytes
   })
@@ -80,6 +87,8 @@ fn print_sends(layout: Layout, messages: [Transfer]) {
 }
 
 fn print_receives(layout: Layout, messages: [Transfer]) {
+  proved require every message in messages { message.is_in_range() }
+
   claim io.printed() == messages.flat_map(message => {
     "receive from rank {message.from}: ".bytes + written_contents(layout, message) + "\n".bytes
   })

@@ -6,12 +6,10 @@ import ./transfer { Transfer }
 pub port Legacy {
   patch(layout: Layout, rank: Int) readonly -> Rect
     require layout.has_rank(rank)
-    guarded claim result.is_in_range()
 
   // The owner of each cell in part of a row. A call for each cell would take far longer.
   owners(layout: Layout, columns: Span, row: Int) readonly -> List<Int>
     require 0 <= columns.start <= columns.end <= layout.columns and 0 <= row < layout.rows
-    guarded claim result.size == columns.end - columns.start
 
   sends(layout: Layout, rank: Int) readonly -> List<Transfer>
     require layout.has_rank(rank)

@@ -1,3 +1,5 @@
+must only panic explicitly
+
 import cli
 import ./arguments { BadArgument, Pair, is_as_typed, to_layout }
 import ./borders
@@ -31,15 +33,17 @@ data Compare {
 // The defaults are grids from 3.75 degrees down to 1, with and without a row at each pole.
 data Sweep {
   // the grid's columns
-  columns: Counts = preset("96,144,360"),
-  rows: Counts = preset("72,73,90,91,180,181"),  // the grid's rows
-  across: Counts = preset("1,4,7,16"),           // patches along longitude
-  down: Counts = preset("2,6,12,18,32,48,64"),   // patches along latitude
-  border: Series = preset("1,3"),                // the border's widths
-  list: Bool,                                    // print each layout that has a fault
+  columns: Counts = preset_counts("96,144,360"),
+  rows: Counts = preset_counts("72,73,90,91,180,181"),  // the grid's rows
+  across: Counts = preset_counts("1,4,7,16"),           // patches along longitude
+  down: Counts = preset_counts("2,6,12,18,32,48,64"),   // patches along latitude
+  border: Series = preset("1,3"),                       // the border's widths
+  list: Bool,                                           // print each layout that has a fault
 }
 
 fn preset(text: Str) -> Series { Series.parse(text) else panic("a default is well formed") }
+
+fn preset_counts(text: Str) -> Counts { Counts.of(preset(text)) else panic("a default has no 0") }
 
 Command is cli.Cli
 

@@ -76,6 +76,8 @@ pub proof fn is_sound_if_cells_have_one_owner(
 
 // A claim can't name the calls of a trait's member, so the check makes them through this.
 fn look_up(formulas: any Formulas, layout: Layout, columns: Span, row: Int) -> List<Int> {
+  require 0 <= columns.start <= columns.end <= layout.columns and 0 <= row < layout.rows
+
   formulas.owners(layout, columns, row)
 }
 

@@ -1,4 +1,5 @@
 // Pairs each message that a rank is told to send with one that a rank is told to receive.
+import ./layout { max_count }
 import ./transfer { Transfer }
 
 // What one rank is told.
@@ -39,6 +40,17 @@ pub type Pairing {
 }
   claim @misfiled == misfiled(@added)
   claim every message: Transfer { (@open.get(message) else 0) == excess(@added, message) }
+  claim @added.size <= max_count and @misfiled + unpaired(@open) <= @added.size * most_per_rank
+
+// No list's size is above 2^56, and a rank has two.
+const most_per_rank = 1 << 57
+
+spec fn unpaired(open: Map<Transfer, i128>) -> Int {
+  claim result >= 0
+  claim every _, excess in open { -result <= excess <= result }
+
+  open.values().sum(excess => max(excess, -excess))
+}
 
 pub fn Pairing.new() -> Pairing {
   claim result.added.size == 0
@@ -47,11 +59,13 @@ pub fn Pairing.new() -> Pairing {
 }
 
 pub fn Pairing.add(edit self, rank: Int, lists: Lists) {
-  proved require rank == @added.size
+  proved require rank == @added.size and rank < max_count
 
+  claim never panics
   claim @added == old @added + [lists]
 
   for at, message in lists.sends {
+    invariant @misfiled + unpaired(@open) <= rank * most_per_rank + at
     invariant @misfiled == old @misfiled + lists.sends[..at].count(sent => sent.from != rank)
     invariant every other: Transfer {
       (@open.get(other) else 0)
@@ -63,6 +77,7 @@ pub fn Pairing.add(edit self, rank: Int, lists: Lists) {
   }
 
   for at, message in lists.receives {
+    invariant @misfiled + unpaired(@open) <= rank * most_per_rank + lists.sends.size + at
     invariant @misfiled
       == old @misfiled
         + lists.sends.count(sent => sent.from != rank)
@@ -81,6 +96,9 @@ pub fn Pairing.add(edit self, rank: Int, lists: Lists) {
 }
 
 fn adjust(edit open: Map<Transfer, i128>, message: Transfer, change: Int) {
+  proved require -1 <= change <= 1, unpaired(open) < i128.max_value()
+
+  claim unpaired(open) <= unpaired(old open) + 1
   claim every other: Transfer {
     (open.get(other) else 0)
       == ((old open).get(other) else 0) + if other == message { change } else { 0 }

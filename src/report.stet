@@ -31,7 +31,7 @@ fn count_row(found: Comparison, title: Str, count: fn(Audit) -> i128) -> List<Te
   row(found, title, audit => with_commas(count(audit)))
 }
 
-fn share(part: Int, whole: Int) -> Text { "{part.with_commas()} of {whole.with_commas()}" }
+fn share(part: i128, whole: Int) -> Text { "{with_commas(part)} of {whole.with_commas()}" }
 
 pub fn describe(found: Comparison) -> Text {
   layout = found.layout

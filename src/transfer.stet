@@ -1,5 +1,5 @@
 import ./geometry { Rect }
-import ./layout { Layout }
+import ./layout { Layout, max_count }
 
 // One message of a border exchange. Its sender and its receiver list the same value.
 pub data Transfer {
@@ -21,7 +21,20 @@ pub spec fn fills(layout: Layout, transfer: Transfer, column: Int, row: Int) -> 
 
 // Where the receiver puts the cells.
 pub fn Transfer.destination(self, layout: Layout) -> Rect {
+  proved require @is_in_range()
+
   claim every column: Int, row: Int { result.has(column, row) == fills(layout, self, column, row) }
 
   @cells.moved_east(@laps * layout.columns)
+}
+
+// Near enough to the largest grid that its destination fits in an Int.
+pub fn Transfer.is_in_range(self) -> Bool {
+  @cells.is_in_range() and -2 * max_count <= @laps <= 2 * max_count
+}
+
+// Whether a list's messages can be placed, and their cells counted, in Ints.
+pub spec fn are_in_range(messages: [Transfer]) -> Bool {
+  (every message in messages { message.is_in_range() })
+    and messages.sum(message => message.cells.cell_count()) <= Int.max_value()
 }

@@ -58,3 +58,23 @@ proof fn nothing_is_stray(inbox: Inbox, at: Int) {
     )
   }
 }
+
+// With no stray cells, a list brings no more cells than its border has.
+pub proof fn are_small_enough(layout: Layout, rank: Int, messages: List<Transfer>) {
+  require layout.has_rank(rank)
+  require receives(layout, rank) returns _ and messages == receives(layout, rank)
+
+  claim are_in_range(messages)
+
+  prove every message in messages { is_due(layout, message) }
+
+  senders = messages.map(message => if layout.has_rank(message.from) {
+    some(split.patch(layout, message.from))
+  } else {
+    none
+  })
+
+  inbox = Inbox { layout, rank, own: split.patch(layout, rank), messages, senders }
+  pass_the_coverage_check(inbox)
+  coverage.figures_add_up(inbox)
+}
