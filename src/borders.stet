@@ -91,8 +91,10 @@ fn neighbors(layout: Layout, rank: Int) -> List<Neighbor> {
         laps: x.floor_div(layout.across),
       }
 
-      // Each (x, y) is exactly one neighbor.
+      // Each (x, y) is a neighbor.
       prove neighbor.x(layout) == x and neighbor.y(layout) == y
+
+      // No other neighbor is there.
       prove every other: Neighbor {
         if layout.has_rank(other.rank) and other.x(layout) == x and other.y(layout) == y {
           other == neighbor
@@ -127,16 +129,11 @@ pub fn sends(layout: Layout, rank: Int) -> List<Transfer> {
 
   claim is_distinct(result)
 
-  prove every transfer: Transfer {
-    if transfer.from == rank and is_due(layout, transfer) {
-      is_in_reach(layout, transfer.to, rank, -transfer.laps)
-    }
-  }
-
   found = neighbors(layout, rank)
+
+  // Reach goes both ways, so this patch sends to just those that it receives from.
   prove every neighbor in found { is_in_reach(layout, rank, neighbor.rank, -neighbor.laps) }
   messages = found.map(neighbor => between(layout, rank, neighbor.rank, -neighbor.laps))
-  prove every message in messages { message.from == rank and is_due(layout, message) }
   prove every transfer: Transfer {
     if transfer.from == rank and is_due(layout, transfer) { messages.has(transfer) }
   } by {
@@ -226,9 +223,7 @@ pub proof fn border_is_filled_once(layout: Layout, rank: Int, column: Int, row: 
   if is_in_border(layout, rank, column, row) {
     spec message =
       between(layout, split.owner(layout, column, row), rank, column.floor_div(layout.columns))
-    prove fills(layout, message, column, row)
     prove is_due(layout, message)
-    prove messages.has(message)
   }
 }
 
@@ -269,8 +264,6 @@ proof fn comes_from_the_owner(layout: Layout, message: Transfer, column: Int, ro
   claim message.laps == column.floor_div(layout.columns)
   claim message.from == split.owner(layout, column, row)
   claim is_in_border(layout, message.to, column, row)
-
-  prove message.laps == column.floor_div(layout.columns)
 }
 
 // A neighbor's cells, moved by its laps, are those that the axes give for its x and y.

@@ -147,7 +147,6 @@ pub fn Comparison.of<F: Formulas>(replacement: F, layout: Layout) -> Comparison 
 
   var kept_cells = i128(0), changed_patches = 0, changed_lists = 0
   for rank, patch in new_patches {
-    invariant 0 <= kept_cells <= rank * 4_000_000_000_000_000_000
     invariant changed_patches == changes(old_patches, new_patches, rank)
 
     kept_cells += patch.overlap(old_patches[rank]).area()

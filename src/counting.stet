@@ -62,14 +62,6 @@ pub proof fn counts_the_rest(region: Region, test: fn(Int, Int) -> Bool) {
   spec width = max(region.east - region.west, 0)
   prove every row in region.north..region.south {
     region.count_in_row(row, test) + region.count_in_row(row, (x, y) => not test(x, y)) == width
-  } by {
-    sums_to_a_constant(
-      region.west,
-      region.east,
-      column => Int(test(column, row)),
-      column => Int(not test(column, row)),
-      1,
-    )
   }
 
   sums_to_a_constant(
@@ -103,9 +95,6 @@ pub proof fn counts_at_most(
   require region.all((column, row) => not part(column, row) or whole(column, row))
 
   claim region.count(part) <= region.count(whole)
-
-  counts_add(region, whole, part, (column, row) => whole(column, row) and not part(column, row))
-  counts_nothing(region, (column, row) => whole(column, row) and not part(column, row))
 }
 
 // Two counts are equal if the same cells pass in both, once those of `a` are moved east by `shift`.
@@ -127,8 +116,6 @@ pub proof fn counts_alike(
     term(a.north, a.south, y => a.count_in_row(y, in_a), row)
       == term(b.north, b.south, y => b.count_in_row(y, in_b), row)
   } by {
-    sums_nothing(a.west, a.east, column => Int(in_a(column, row)))
-    sums_nothing(b.west, b.east, column => Int(in_b(column, row)))
     if a.north <= row < a.south and b.north <= row < b.south {
       sums_alike(
         a.west,

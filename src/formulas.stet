@@ -54,7 +54,6 @@ fn checked(take messages: List<Transfer>) -> List<Transfer> {
   var cells = 0
   for at, message in messages {
     invariant 0 <= cells and cells == messages[..at].sum(earlier => earlier.cells.cell_count())
-    invariant every earlier in messages[..at] { earlier.is_in_range() }
 
     if not message.is_in_range() { panic("the C module's messages are near the grid") }
     cells = cells.checked_add(message.cells.area())

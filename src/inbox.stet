@@ -114,6 +114,4 @@ pub proof fn Inbox.has_none_stray(self) {
       (column, row) => not @is_useful(at, column, row),
     )
   }
-
-  counting.sums_nothing(0, @messages.size, at => @stray_in(at))
 }

@@ -49,14 +49,7 @@ fn count_each(edit counts: Map<Fault, Int>, faults: [Fault]) {
       == min(((old counts).get(fault) else 0) + faults.count_of(fault), Int.max_value())
   }
 
-  for at, found in faults {
-    invariant every fault: Fault {
-      (counts.get(fault) else 0)
-        == min(((old counts).get(fault) else 0) + faults[..at].count_of(fault), Int.max_value())
-    }
-
-    counts.increment(found)
-  }
+  for found in faults { counts.increment(found) }
 }
 
 fn Tally.count(self, fault: Fault) -> Text { (@layouts_with.get(fault) else 0).with_commas() }

@@ -13,13 +13,9 @@ proof fn each_position_is_delivered_once(inbox: Inbox, column: Int, row: Int) {
   }
 
   border_is_filled_once(inbox.layout, inbox.rank, column, row)
+
+  // The check and the lists mean the same by a border.
   prove inbox.needs(column, row) == is_in_border(inbox.layout, inbox.rank, column, row)
-  prove every at, message in inbox.messages {
-    inbox.delivers(at, column, row) == fills(inbox.layout, message, column, row)
-  } by {
-    prove inbox.messages.has(message)
-    prove is_due(inbox.layout, message)
-  }
 }
 
 proof fn nothing_is_missing(inbox: Inbox) {
@@ -35,8 +31,6 @@ proof fn nothing_is_missing(inbox: Inbox) {
   } by {
     each_position_is_delivered_once(inbox, column, row)
   }
-
-  inbox.has_none_missing()
 }
 
 proof fn nothing_is_stray(inbox: Inbox, at: Int) {
@@ -47,7 +41,6 @@ proof fn nothing_is_stray(inbox: Inbox, at: Int) {
   claim cells.all((column, row) => inbox.is_useful(at, column, row))
 
   prove inbox.messages.has(inbox.messages[at])
-  prove is_due(inbox.layout, inbox.messages[at])
   prove every row in cells.north..cells.south {
     every column in cells.west..cells.east { inbox.is_useful(at, column, row) }
   } by {

@@ -104,6 +104,4 @@ proof fn figures_are_zero_when_no_cell_counts(layout: Layout, patches: [Rect], l
       (column, row) => not is_given_to(layout, lookup, rank, column, row),
     )
   }
-
-  counting.sums_nothing(0, patches.size, rank => surplus_of(layout, patches, lookup, rank))
 }
