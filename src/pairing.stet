@@ -1,4 +1,5 @@
 // Pairs each message that a rank is told to send with one that a rank is told to receive.
+import ./geometry { fits }
 import ./layout { max_count }
 import ./transfer { Transfer }
 
@@ -34,7 +35,7 @@ pub spec fn is_matched(all: [Lists]) -> Bool {
 
 // Those that have paired off are forgotten, so it holds a few rows of patches at a time.
 pub type Pairing {
-  open: Map<Transfer, i128> = Map(),
+  open: Map<Transfer, Int> = Map(),
   misfiled: i128 = 0,
   pub readonly added: ProofOnly<List<Lists>> = proof_only([]),
 }
@@ -45,9 +46,8 @@ pub type Pairing {
 // No list's size is above 2^56, and a rank has two.
 const most_per_rank = 1 << 57
 
-spec fn unpaired(open: Map<Transfer, i128>) -> Int {
+spec fn unpaired(open: Map<Transfer, Int>) -> Int {
   claim result >= 0
-  claim every _, excess in open { -result <= excess <= result }
 
   open.values().sum(excess => max(excess, -excess))
 }
@@ -95,8 +95,8 @@ pub fn Pairing.add(edit self, rank: Int, lists: Lists) {
   @added = proof_only(@added + [lists])
 }
 
-fn adjust(edit open: Map<Transfer, i128>, message: Transfer, change: Int) {
-  proved require -1 <= change <= 1, unpaired(open) < i128.max_value()
+fn adjust(edit open: Map<Transfer, Int>, message: Transfer, change: Int) {
+  proved require -1 <= change <= 1, fits((open.get(message) else 0) + change)
 
   claim unpaired(open) <= unpaired(old open) + 1
   claim every other: Transfer {
@@ -112,5 +112,5 @@ pub fn Pairing.unmatched(self) -> i128 {
   claim result >= 0
   claim (result == 0) == is_matched(@added)
 
-  @misfiled + @open.values().sum(excess => excess.abs())
+  @misfiled + @open.values().sum(excess => i128(excess).abs())
 }
