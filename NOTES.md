@@ -26,3 +26,5 @@
 - A sweep counts a number once even if a list repeats it. It goes by columns, then rows, across, down and border, each in the order written.
 - Two loads tie only when their heaviest patches hold exactly the same multiple of an even share. Otherwise the greater is worse, even if their percentages print alike.
 - A sweep skips and counts the layouts that other commands refuse, and is refused if none is left. It prints any layout that fails, even without `--list`.
+- A comparison's totals are exact, even where they pass 2^63, as those of a very wide border can.
+- If the C module gives an answer that can't be checked, such as an edge more than a billion from 0 or the wrong number of owners, the program stops with a message and exits with 101. It gives no verdict.

@@ -38,16 +38,32 @@ It exits with 1 if the new formulas fail a comparison, and with 2 for a wrong co
 Sizes, widths and the number of patches can be up to a billion, to fit the C module's ints. A comparison looks up every cell and holds every patch and one rank's messages in memory. A 1 km grid (43200x21601) on 262,144 processors takes about 17 seconds.
 
 ## What's proved
-For the new formulas, on every layout:
+**The new formulas,** on every layout:
 - Every cell has exactly one owner, and the lookup names that owner. No patch is empty or leaves the grid.
 - No patch is more than one row taller, or one column wider, than another.
 - Where a direction divides evenly, the boundaries are the multiples of the patch size. That the C module puts them there too is only tested.
-- Whatever one patch is told to send, its neighbor is told to receive, and the other way round. No list repeats a message.
+- Whatever one patch is told to send, its neighbor is told to receive, and the other way round. No two messages of a list have the same sender, receiver and laps.
 - Each cell of a border arrives exactly once, from its owner, and nothing is written outside the border.
 
-The split and the lookup are proved not to overflow. The border lists' arithmetic is checked at run time, and tested at the limits.
+**The checks** of `compare` and `sweep`, whether the answers that they judge are right or wrong:
+- Loads are called uneven exactly when two patches differ by more than one row or column, and the heaviest and lightest figures are right.
+- The figures for owners, and for needed, missing and stray border cells, are what counting the cells one by one would give. So each fault's figure is 0 exactly when there's no such cell.
+- Unmatched messages are 0 exactly when each rank lists only its own messages, and each is sent as often as it's awaited. Any other value of that figure is only tested.
+- A comparison passes exactly when these checks find no new fault and no change is counted as needless. On a grid that divides evenly, a moved boundary always counts. Finding changed border lists, and counting the cells that have another owner, are only tested.
+- The command exits with 1 if any comparison fails, and with 0 if none does.
 
-Of a sweep's layouts with uneven loads, none has a greater load than the one that's picked as the worst, and none before that one has as great a load. Loads are compared exactly. The same goes for missing border cells. Measuring each layout, the order they're taken in and printing the pick are only tested.
+These start from the formulas' answers. The few lines that fetch those are only tested.
+
+**A sweep** counts rightly how many of its layouts have each fault. Of those with uneven loads, none has a greater load than the one that's picked as the worst, and none before that one has as great a load. Loads are compared exactly. The same goes for missing border cells. It compares only sizes from its lists, but reading those lists, and taking every combination once and in order, are only tested.
+
+**The command line.** `360x181` is read as those two numbers, and each command works on the layout, cell or rank that it was given. A grid and its patches are refused exactly when a patch would be empty, or there would be more than a billion. Sorting the words into operands and options is left to Stet's library, and only tested.
+
+**`borders`** prints the proved lists, unless you give `--old`. Its send and receive lines are proved to the byte, and "placed at" gives exactly the columns that a message fills in the proof of whole borders.
+
+**Overflow.** No sum, product or index in the program's Stet code can go out of range, in the border lists or in a comparison's totals. The exceptions count cells or layouts one at a time, and are checked at run time. Nothing is proved about memory or time, and a border that reaches billions of patches won't fit in memory.
+
+## What's checked at run time
+Nothing is proved about the C module. Each of its answers is checked to be small enough to compute with, and to have one owner for each cell that was asked about.
 
 ## What's only tested
-The C module, the command line, the reports, and the checks that `compare` and `sweep` make. The tests run the real C code, set the checks against counts of single cells, and plant mistakes for them to find.
+Besides what's named above: the text of the reports, including percentages and the sweep's worst layouts, and all other lines of `split`, `owner` and `borders`. The tests run the real C code, set the checks against counts of single cells, and plant wrong patches, owners and lists for the checks to find and the reports to show.
