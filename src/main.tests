@@ -307,3 +307,18 @@ test "a layout or a cell that can't exist is refused" with scenarios {
 
   expect_refusal(arguments, message)
 }
+
+// To keep only the last value would report on less than was asked for.
+test "an option that's given twice is refused" with scenarios {
+  (arguments, option) = each(
+    ("sweep --columns 360 --rows 182 --rows 180 --across 8 --down 12 -b 1", "--rows"),
+    ("sweep --columns 8 --columns 9", "--columns"),
+    ("sweep --across 1 --across 2", "--across"),
+    ("sweep --down 2 --down 6", "--down"),
+    ("sweep -b 3 --border=1", "--border"),
+    ("compare 3x7 1x4 -b 2 --border 1", "--border"),
+    ("borders 10x2 5x1 0 --border 3 --old --border 1", "--border"),
+  )
+
+  expect_refusal(arguments, "{option} was given twice")
+}
