@@ -23,6 +23,7 @@
 - A border may be 0 wide, which needs no messages. One that's wider than the globe goes around it again.
 - A direction that divides evenly keeps its old boundaries even if the other one doesn't.
 - A grid that divides evenly also keeps its old border lists, in order, unless they had gaps. Any other change to such a grid is "needless", and fails a comparison.
+- An option that takes a value is refused if it's given twice. A sweep takes several sizes as one list, as in `--rows 180,182`.
 - A sweep counts a number once even if a list repeats it. It goes by columns, then rows, across, down and border, each in the order written.
 - Two loads tie only when their heaviest patches hold exactly the same multiple of an even share. Otherwise the greater is worse, even if their percentages print alike.
 - A sweep skips and counts the layouts that other commands refuse, and is refused if none is left. It prints any layout that fails, even without `--list`.

@@ -171,6 +171,6 @@ fn run(command: Command) -> u8 {
 }
 
 fn main() -> u8 {
-  command = cli.read<Command>("gridsplit") catch e { return cli.report(e) }
+  command = cli.read<Command>("gridsplit", reject_repeats: true) catch e { return cli.report(e) }
   run(command) catch BadArgument(e) { cli.report(cli.invalid("gridsplit", e.message)) }
 }
