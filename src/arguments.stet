@@ -39,10 +39,14 @@ pub spec fn is_as_typed(layout: Layout, grid: Pair, patches: Pair, border: Int) 
     and layout.border == border
 }
 
+// Whether no patch would be empty, and there are at most a billion.
+pub spec fn can_fill(grid: Pair, patches: Pair) -> Bool {
+  patches.x <= grid.x and patches.y <= grid.y and patches.x * patches.y <= 1_000_000_000
+}
+
 pub fn to_layout(grid: Pair, patches: Pair, border: Width = 0) -> Layout {
   claim if succeeds { is_as_typed(result, grid, patches, border) }
-  claim succeeds
-    == (patches.x <= grid.x and patches.y <= grid.y and patches.x * patches.y <= 1_000_000_000)
+  claim succeeds == can_fill(grid, patches)
 
   if patches.x > grid.x or patches.y > grid.y {
     fail BadArgument { message: "a {grid} grid can't fill {patches} patches" }

@@ -1,7 +1,7 @@
 must only panic explicitly
 
 import cli
-import ./arguments { BadArgument, Pair, is_as_typed, to_layout }
+import ./arguments { BadArgument, Pair, can_fill, is_as_typed, to_layout }
 import ./borders
 import ./comparison { Comparison }
 import ./formulas { New, Old }
@@ -78,22 +78,31 @@ spec fn has_failure() -> Bool {
   any Comparison.of<New>(_, _) returned found { not found.passes() }
 }
 
+fn add_layout(edit summary: Summary, grid: Pair, patches: Pair, border: Width, uses_list: Bool) {
+  // **Counted once.** A layout that's accepted is compared and counted once, and no other is.
+  claim summary.compared == old summary.compared + Int(can_fill(grid, patches))
+  claim after to_layout(_, _, _) returned layout { Comparison.of<New>(_, layout) called }
+
+  layout = to_layout(grid, patches, border) catch BadArgument(_) {
+    summary.skip()
+    return
+  }
+
+  found = Comparison.of(New {}, layout)
+  summary.add(found)
+  is_listed = uses_list and not found.before.faults().is_empty()
+  if is_listed or not found.passes() { Console.print(sweep.line(found)) }
+}
+
 fn run_sweep(options: Sweep) -> Summary {
   claim if succeeds { result.passes() == not has_failure() }
   claim after Comparison.of<New>(_, _) returned found { Summary.add(_, found) called }
+  claim never uses Summary.add except [add_layout]
 
   var summary = Summary.new()
-  options.for_each((grid, patches, border) => {
-    layout = to_layout(grid, patches, border) catch BadArgument(_) {
-      summary.skip()
-      return
-    }
-
-    found = Comparison.of(New {}, layout)
-    summary.add(found)
-    is_listed = options.list and not found.before.faults().is_empty()
-    if is_listed or not found.passes() { Console.print(sweep.line(found)) }
-  })
+  options.for_each(
+    (grid, patches, border) => add_layout(edit summary, grid, patches, border, options.list)
+  )
 
   if summary.compared == 0 {
     fail BadArgument { message: "every layout has too many patches" }

@@ -322,3 +322,43 @@ test "an option that's given twice is refused" with scenarios {
 
   expect_refusal(arguments, "{option} was given twice")
 }
+
+// Few numbers, so that lists often repeat one, and layouts are often skipped or divide evenly.
+type Number = Int where 1 <= it <= 6
+type Numbers = List<Number> where 1 <= it.size <= 3
+
+fn written(numbers: [Number]) -> Text { numbers.map(number => "{number}").join(",") }
+
+test "a sweep's totals are those of every combination of its lists" (
+  columns: Numbers,
+  rows: Numbers,
+  across: Numbers,
+  down: Numbers,
+  borders: Numbers,
+) with scenarios {
+  var compared = 0, skipped = 0, even = 0
+  copies = Set.of(borders).size
+  for width in Set.of(columns) {
+    for height in Set.of(rows) {
+      for x in Set.of(across) {
+        for y in Set.of(down) {
+          if x <= width and y <= height { compared += copies } else { skipped += copies }
+          if width % x == 0 and height % y == 0 { even += copies }
+        }
+      }
+    }
+  }
+
+  arguments = "sweep --columns {written(columns)} --rows {written(rows)} "
+    + "--across {written(across)} --down {written(down)} --border {written(borders)}"
+  if compared == 0 {
+    return expect_refusal(arguments, "every layout has too many patches")
+  }
+
+  scenarios.run(main, autostart: false, () => {
+    report = run_command(arguments).stdout
+    expect report.starts_with("layouts, of {compared}, with")
+    expect report.contains("Skipped for having too many patches: {skipped}\n") == (skipped > 0)
+    expect report.contains("Layouts that divide evenly: {even}, of which 0 changed needlessly\n")
+  })
+}

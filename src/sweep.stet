@@ -79,9 +79,10 @@ pub type Summary {
   now: Tally = Tally {},
 }
   claim 0 <= @failures
+  claim @before.trials.size == @compared and @now.trials.size == @compared
 
 pub fn Summary.new() -> Summary {
-  claim result.passes()
+  claim result.passes() and result.compared == 0
 
   Summary {}
 }
@@ -94,6 +95,7 @@ pub fn Summary.add(edit self, found: Comparison) {
   claim @before.trials == old @before.trials + [Trial { layout: found.layout, audit: found.before }]
   claim @now.trials == old @now.trials + [Trial { layout: found.layout, audit: found.now }]
   claim @passes() == (old @passes() and found.passes())
+  claim @compared == old @compared + 1
 
   @compared += 1
   if found.layout.divides_evenly() { @even_grids += 1 }
