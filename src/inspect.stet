@@ -16,6 +16,14 @@ fn with_area(cells: Rect) -> Text {
 }
 
 pub fn print_patches(layout: Layout) {
+  // Each rank has one line, in order, which begins with its proved patch.
+  claim Console.print.calls.size == layout.patch_count()
+  claim every rank, call in Console.print.calls {
+    call.args.t.starts_with(
+      "rank {rank}: ".bytes + written_cells(split.patch(layout, rank)) + " (".bytes
+    )
+  }
+
   for rank in 0..layout.patch_count() {
     now = split.patch(layout, rank)
     before = Old {}.patch(layout, rank)
@@ -25,6 +33,14 @@ pub fn print_patches(layout: Layout) {
 }
 
 pub fn print_owner(layout: Layout, column: Int, row: Int) {
+  // Any row of the grid gets an answer, which begins with the proved owner.
+  claim succeeds == (0 <= row < layout.rows)
+  claim if succeeds {
+    on_grid = column.floor_mod(layout.columns)
+    io.printed() is some(line)
+      and line.starts_with("column {on_grid}, row {row}: rank {split.owner(layout, column, row)}, ")
+  }
+
   if not (0 <= row < layout.rows) {
     fail BadArgument { message: "the row must be from 0 to {layout.rows - 1}" }
   }
@@ -42,6 +58,14 @@ spec fn written(first: Int, last: Int) -> [u8] {
   signed_decimal(first) + if first == last { [] } else { ":".bytes + signed_decimal(last) }
 }
 
+spec fn written_cells(cells: Rect) -> [u8] {
+  Rect { columns, rows } = cells
+  "columns ".bytes
+    + written(columns.start, columns.end - 1)
+    + ", rows ".bytes
+    + written(rows.start, rows.end - 1)
+}
+
 // The first and the last column that a message fills at its receiver.
 spec fn placement(layout: Layout, message: Transfer) -> (Int, Int) {
   claim every column: Int, row: Int {
@@ -56,13 +80,13 @@ spec fn placement(layout: Layout, message: Transfer) -> (Int, Int) {
 // **Placed at.** A message's line gives its cells, and then the columns that they fill, unless
 // those are the columns that they came from.
 spec fn written_contents(layout: Layout, message: Transfer) -> [u8] {
-  Rect { columns, rows } = message.cells
   (first, last) = placement(layout, message)
-  "columns ".bytes
-    + written(columns.start, columns.end - 1)
-    + ", rows ".bytes
-    + written(rows.start, rows.end - 1)
-    + if first == columns.start { [] } else { ", placed at columns ".bytes + written(first, last) }
+  written_cells(message.cells)
+    + if first == message.cells.columns.start {
+      []
+    } else {
+      ", placed at columns ".bytes + written(first, last)
+    }
 }
 
 fn contents(layout: Layout, message: Transfer) -> Text {
@@ -99,6 +123,12 @@ fn print_receives(layout: Layout, messages: [Transfer]) {
 }
 
 pub fn print_borders(formulas: any Formulas, layout: Layout, rank: Int) {
+  // Any rank of the layout gets both of its lists, once.
+  claim succeeds == (0 <= rank < layout.across * layout.down)
+  claim if succeeds {
+    print_sends.calls.size == 1 and print_receives.calls.size == 1
+  }
+
   if not layout.has_rank(rank) {
     fail BadArgument { message: "the rank must be from 0 to {layout.patch_count() - 1}" }
   }

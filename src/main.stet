@@ -135,6 +135,17 @@ fn run(command: Command) -> u8 {
       or (command is :sweep(sizes) and sizes.has(layout))
   }
 
+  // No command succeeds without doing its work.
+  claim if succeeds {
+    match command {
+      :split(_, _) => inspect.print_patches returned _
+      :owner(_, _, _, _) => inspect.print_owner returned _
+      :borders(_, _, _, _) => inspect.print_borders returned _
+      :compare(_, _, _) => Comparison.of<New> returned _
+      :sweep(_) => run_sweep returned _
+    }
+  }
+
   // **Verdict.** It exits with 1 if any comparison fails, and with 0 if none does.
   claim if succeeds {
     result == if has_failure() { 1 } else { 0 }

@@ -29,10 +29,25 @@ test "split shows each patch beside the old one" with scenarios {
   )
 }
 
+test "split numbers the patches row by row" with scenarios {
+  expect_output(
+    "split 5x3 3x2",
+    """
+      rank 0: columns 0, rows 0 (1 cell), as before
+      rank 1: columns 1:2, rows 0 (2 cells), was columns 1, rows 0 (1 cell)
+      rank 2: columns 3:4, rows 0 (2 cells), was columns 2:4, rows 0 (3 cells)
+      rank 3: columns 0, rows 1:2 (2 cells), as before
+      rank 4: columns 1:2, rows 1:2 (4 cells), was columns 1, rows 1:2 (2 cells)
+      rank 5: columns 3:4, rows 1:2 (4 cells), was columns 2:4, rows 1:2 (6 cells)
+      """,
+  )
+}
+
 test "owner wraps the column, and names the old owner too" with scenarios {
   (arguments, line) = each(
     ("owner 10x11 3x4 -1 0", "column 9, row 0: rank 2, as before"),
     ("owner 10x11 3x4 13 7", "column 3, row 7: rank 7, was rank 10"),
+    ("owner 10x11 3x4 -97 7", "column 3, row 7: rank 7, was rank 10"),
   )
 
   expect_output(arguments, line)
