@@ -177,9 +177,15 @@ pub fn Comparison.has_needless_change(self) -> Bool {
 pub fn Comparison.passes(self) -> Bool {
   claim result == (not @has_needless_change() and every fault: Fault { not @now.shows(fault) })
 
-  // Nobody is told to adopt formulas that move a boundary of a grid that divides evenly.
+  // Nobody is told to adopt formulas that move a boundary of a grid that divides evenly, or that
+  // change its lists when no border had a gap.
   claim if result and @layout.columns % @layout.across == 0 and @layout.rows % @layout.down == 0 {
-    @changed_patches <= 0
+    @changed_patches <= 0 and (@changed_lists <= 0 or @before.exchange.missing > 0)
+  }
+
+  // Nor are faultless formulas turned down for changing a grid that doesn't divide evenly.
+  claim if @layout.columns % @layout.across != 0 or @layout.rows % @layout.down != 0 {
+    result == every fault: Fault { not @now.shows(fault) }
   }
 
   @now.faults().is_empty() and not @has_needless_change()

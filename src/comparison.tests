@@ -1,5 +1,7 @@
 import ./formulas { New }
+import ./geometry { Patch, Span }
 import ./helpers { Faulty, Small, rect }
+import ./transfer { Transfer }
 
 test "the new formulas pass, and never make the heaviest patch heavier" (small: Small) {
   found = Comparison.of(New {}, small.layout())
@@ -76,4 +78,47 @@ test "a change to a grid that divides evenly fails" {
   expect not Comparison { ..same, changed_patches: 1 }.passes()
   expect not Comparison { ..same, changed_lists: 1 }.passes()
   expect Comparison.of(each(Faulty.lost_send, Faulty.lost_receive), ring).changed_lists == 1
+}
+
+type Change = order | sender | receiver | cells | laps
+
+// The new formulas, with one change to one list of one rank.
+data Altered { rank: Int, is_in_sends: Bool, change: Change }
+
+fn Altered.apply(self, take messages: List<Transfer>) -> List<Transfer> {
+  var altered = messages
+  match @change {
+    :order => altered.reverse()
+    :sender => altered[0].from += 1
+    :receiver => altered[0].to += 1
+    :cells => altered[0].cells.rows.end += 1
+    :laps => altered[0].laps += 1
+  }
+
+  altered
+}
+
+Altered is Formulas {
+  fn patch(self, layout: Layout, rank: Int) -> Patch { New {}.patch(layout, rank) }
+
+  fn owners(self, layout: Layout, columns: Span, row: Int) -> List<Int> {
+    New {}.owners(layout, columns, row)
+  }
+
+  fn sends(self, layout: Layout, rank: Int) -> List<Transfer> {
+    messages = New {}.sends(layout, rank)
+    if rank == @rank and @is_in_sends { @apply(messages) } else { messages }
+  }
+
+  fn receives(self, layout: Layout, rank: Int) -> List<Transfer> {
+    messages = New {}.receives(layout, rank)
+    if rank == @rank and not @is_in_sends { @apply(messages) } else { messages }
+  }
+}
+
+test "any change to one list of an even grid is needless, even to its order" {
+  layout = Layout { ..ring, rows: 6, down: 3 }
+  altered = Altered { rank: each(0..9), is_in_sends: each(true, false), change: each(Change.all) }
+  found = Comparison.of(altered, layout)
+  expect found.changed_lists == 1 and found.has_needless_change() and not found.passes()
 }
