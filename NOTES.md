@@ -2,6 +2,8 @@
 
 ## Open questions about the spec
 - **Can a layout whose loads are even be a sweep's worst?** Not here: only those with uneven loads compete for "Most uneven load". An even one can have the greater percentage, as 5 rows in 4 patches (+60%) have beside 42 rows in 4 (+14.3%), but no split could do better, and naming it would report a fault that isn't there.
+- **Should a layout that's too large for the machine be refused?** Not here, since the spec gives no limit. So `compare 1x1 1x1 --border 1000000000` takes memory until there's none, and then exits with 102 or is killed by the system. A limit on messages or patches would refuse it at once, but could also refuse a run that a larger machine can do.
+- **Should a sweep's range stop at the grid's size by itself?** Not here: each layout beyond it is skipped and counted, so `--across 1:1000000000` takes about two minutes for each combination of the other lists. Stopping early would be quick, but the count of skipped layouts would have to go, or be worked out another way.
 
 ## Rules that must always hold
 1. Every cell has exactly one owner, and the lookup names that owner.

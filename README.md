@@ -35,7 +35,11 @@ Columns, rows and ranks count from 0, ranks go row by row, and `4:7` includes bo
 
 It exits with 1 if the new formulas fail a comparison, and with 2 for a wrong command line. The old module's faults don't affect that.
 
-Sizes, widths and the number of patches can be up to a billion, to fit the C module's ints. A comparison looks up every cell and holds every patch and one rank's messages in memory. A 1 km grid (43200x21601) on 262,144 processors takes about 17 seconds.
+Sizes, widths and the number of patches can be up to a billion, to fit the C module's ints. But nothing is refused for the time or the memory that it would take:
+- A comparison looks up every cell. A 1 km grid (43200x21601) on 262,144 processors takes 17 to 35 seconds, depending on the machine, and about 20 MB.
+- It holds every patch, and each message until it has reached both of that message's ranks. That grows quickly with the border: `compare 360x181 64x64 --border 360` takes 1.4 GB.
+- Each lap of a border around the globe has its own messages, so even `compare 1x1 1x1 --border 1000000000` runs out of memory.
+- A sweep visits the layouts that it skips too, at about 8 million a second, so end a range near the grid's size.
 
 ## What's proved
 **The new formulas,** on every layout:
@@ -49,21 +53,23 @@ Sizes, widths and the number of patches can be up to a billion, to fit the C mod
 - Loads are called uneven exactly when two patches differ by more than one row or column, and the heaviest and lightest figures are right.
 - The figures for owners, and for needed, missing and stray border cells, are what counting the cells one by one would give. So each fault's figure is 0 exactly when there's no such cell.
 - Unmatched messages are 0 exactly when each rank lists only its own messages, and each is sent as often as it's awaited. Any other value of that figure is only tested.
-- A comparison passes exactly when these checks find no new fault and no change is counted as needless. On a grid that divides evenly, a moved boundary always counts. Finding changed border lists, and counting the cells that have another owner, are only tested.
+- A comparison passes exactly when these checks find no new fault and no change is counted as needless. On a grid that divides evenly, a moved boundary always counts, and so does a changed list if the old borders had no gaps. On other grids, no change counts. Finding changed border lists, and counting the cells that have another owner, are only tested.
 - The command exits with 1 if any comparison fails, and with 0 if none does.
 
 These start from the formulas' answers. The few lines that fetch those are only tested.
 
-**A sweep** counts rightly how many of its layouts have each fault. Of those with uneven loads, none has a greater load than the one that's picked as the worst, and none before that one has as great a load. Loads are compared exactly. The same goes for missing border cells. It compares only sizes from its lists, but reading those lists, and taking every combination once and in order, are only tested.
+**A sweep** compares each layout that it comes to, unless the other commands would refuse it, and counts it once under each fault that it has. Of those with uneven loads, none has a greater load than the one that's picked as the worst, and none before that one has as great a load. Loads are compared exactly. The same goes for missing border cells. It compares only sizes from its lists, but reading those lists, and taking every combination once and in order, are only tested.
 
 **The command line.** `360x181` is read as those two numbers, and each command works on the layout, cell or rank that it was given. A grid and its patches are refused exactly when a patch would be empty, or there would be more than a billion. Sorting the words into operands and options is left to Stet's library, and only tested.
 
-**`borders`** prints the proved lists, unless you give `--old`. Its send and receive lines are proved to the byte, and "placed at" gives exactly the columns that a message fills in the proof of whole borders.
+**`split` and `owner`** print the proved answers: every rank's new patch, in order, and the cell's new owner.
 
-**Overflow.** No sum, product or index in the program's Stet code can go out of range, in the border lists or in a comparison's totals. The exceptions count cells or layouts one at a time, and are checked at run time. Nothing is proved about memory or time, and a border that reaches billions of patches won't fit in memory.
+**`borders`** prints both of the proved lists, unless you give `--old`. Its send and receive lines are proved to the byte, and "placed at" gives exactly the columns that a message fills in the proof of whole borders.
+
+**Overflow.** No sum, product or index in the program's Stet code can go out of range, in the border lists or in a comparison's totals. The exceptions count cells or layouts one at a time, and are checked at run time. Nothing is proved about memory or time.
 
 ## What's checked at run time
 Nothing is proved about the C module. Each of its answers is checked to be small enough to compute with, and to have one owner for each cell that was asked about.
 
 ## What's only tested
-Besides what's named above: the text of the reports, including percentages and the sweep's worst layouts, and all other lines of `split`, `owner` and `borders`. The tests run the real C code, set the checks against counts of single cells, and plant wrong patches, owners and lists for the checks to find and the reports to show.
+Besides what's named above: the text of the reports, including percentages and the sweep's worst layouts, a sweep's counts of skipped and evenly dividing layouts, and all else that `split`, `owner` and `borders` print, such as areas and the old answers. The tests run the real C code, set the checks against counts of single cells, and plant wrong patches, owners and lists for the checks to find and the reports to show.

@@ -33,7 +33,8 @@ pub spec fn is_matched(all: [Lists]) -> Bool {
   misfiled(all) == 0 and every message: Transfer { excess(all, message) == 0 }
 }
 
-// Those that have paired off are forgotten, so it holds a few rows of patches at a time.
+// Those that have paired off are forgotten, so it holds only the messages between the ranks that
+// have been added and those that haven't.
 pub type Pairing {
   open: Map<Transfer, Int> = Map(),
   misfiled: i128 = 0,
