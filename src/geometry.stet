@@ -1,5 +1,5 @@
 // Runs and rectangles of cells.
-import ./layout { max_count }
+import ./layout { Count, max_count }
 
 pub spec fn fits(number: Int) -> Bool { Int.min_value() <= number <= Int.max_value() }
 
@@ -33,6 +33,13 @@ pub fn Span.grown(self, margin: Int) -> Span {
   proved require @is_in_range(), 0 <= margin <= max_count
 
   Span { start: @start - margin, end: @end + margin }
+}
+
+// The places that the span passes on a ring of this size, each once and in rising order.
+pub fn Span.on_ring(self, size: Count) -> [Span; 2] {
+  start = @start.floor_mod(size)
+  end = start + @size()
+  [Span { start: 0, end: min(end - size, start) }, Span { start, end: min(end, size) }]
 }
 
 pub data Rect { columns: Span, rows: Span }

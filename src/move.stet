@@ -63,6 +63,40 @@ pub fn Move.for_each_received(self, receiver: Int, visit: fn(Transfer)) {
   }
 }
 
-pub fn Move.for_each(self, visit: fn(Transfer)) {
-  for receiver in 0..@to.patch_count() { @for_each_received(receiver, visit) }
+// In order of receiver, and then of laps. Only the ranks in `receivers` get theirs.
+pub fn Move.for_each_sent(self, sender: Int, receivers: Span, visit: fn(Transfer)) {
+  require @has_sender(sender)
+
+  // Reach goes both ways, so it sends to the patches that a border around its own cells would
+  // touch.
+  near = @source(sender).grown(@to.border)
+  across = split.longitude(@to).owners(near.columns)
+  down = split.latitude(@to).owners(near.rows).overlap(Span { start: 0, end: @to.down })
+  for y in down.start..down.end {
+    for run in across.on_ring(@to.across) {
+      for x in run.start..run.end {
+        receiver = y * @to.across + x
+        if not receivers.has(receiver) { continue }
+
+        first = (x - across.end).floor_div(@to.across) + 1
+        last = (x - across.start).floor_div(@to.across)
+        for laps in first..last + 1 { visit(@piece(sender, receiver, laps)) }
+      }
+    }
+  }
+}
+
+// Every piece in order, or just those that one rank sends or receives.
+pub fn Move.for_each(self, only: Int?, visit: fn(Transfer)) {
+  rank = only else {
+    for receiver in 0..@to.patch_count() { @for_each_received(receiver, visit) }
+    return
+  }
+
+  // What it sends to itself comes with what it receives.
+  if @has_sender(rank) { @for_each_sent(rank, Span { start: 0, end: rank }, visit) }
+  if @to.has_rank(rank) { @for_each_received(rank, visit) }
+  if @has_sender(rank) {
+    @for_each_sent(rank, Span { start: rank + 1, end: max_count }, visit)
+  }
 }
