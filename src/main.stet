@@ -7,12 +7,14 @@ import ./comparison { Comparison }
 import ./formulas { New, Old }
 import ./inspect
 import ./layout { Layout, Width }
+import ./move { Move }
 import ./report
 import ./series { Counts, Series }
 import ./sweep { Summary }
+import ./traffic
 
 // Divides a global grid into patches, and checks the new formulas against the old C module.
-// GRID is COLUMNSxROWS, as in 360x181, and PATCHES is ACROSSxDOWN, as in 8x12.
+// GRID is COLUMNSxROWS, as in 360x181, and PATCHES, FROM and TO are ACROSSxDOWN, as in 8x12.
 // A LIST has N, FIRST:LAST or FIRST:LAST:STEP between commas, as in 1:4,8,16:64:16.
 type Command =
   | split(grid: Pair, patches: Pair)  // list each rank's patch
@@ -20,6 +22,7 @@ type Command =
   | borders(grid: Pair, patches: Pair, rank: Int, Borders)  // list what a rank sends and receives
   | compare(grid: Pair, patches: Pair, Compare)  // check one layout, old against new
   | sweep(Sweep)  // check every combination of many sizes
+  | move(grid: Pair, from: Pair, to: Pair, MoveOptions)  // plan a move of data to other patches
 
 data Borders {
   border: Width = 1,  // the border's width, in cells
@@ -28,6 +31,10 @@ data Borders {
 
 data Compare {
   border: Width = 1,  // the border's width, in cells
+}
+
+data MoveOptions {
+  border: Width = 1,  // the width of the TO patches' borders, in cells
 }
 
 // The defaults are grids from 3.75 degrees down to 1, with and without a row at each pole.
@@ -55,6 +62,7 @@ Sweep is cli.Cli {
 
 Compare is cli.Cli { border as "-b --border WIDTH" }
 Borders is cli.Cli { border as "-b --border WIDTH", uses_old as "--old" }
+MoveOptions is cli.Cli { border as "-b --border WIDTH" }
 
 fn Sweep.for_each(self, visit: fn(Pair, Pair, Width)) {
   @columns.for_each(columns => @rows.for_each(rows => {
@@ -111,6 +119,8 @@ fn run_sweep(options: Sweep) -> Summary {
   summary
 }
 
+fn run_move(from: Layout, to: Layout) { Console.print(traffic.describe(Move(from, to))) }
+
 fn run(command: Command) -> u8 {
   // **As typed.** Each command works on the layout, and the cell or rank, that it was given.
   claim before inspect.print_patches(layout) {
@@ -143,6 +153,7 @@ fn run(command: Command) -> u8 {
       :borders(_, _, _, _) => inspect.print_borders returned _
       :compare(_, _, _) => Comparison.of<New> returned _
       :sweep(_) => run_sweep returned _
+      :move(_, _, _, _) => run_move returned _
     }
   }
 
@@ -184,6 +195,9 @@ fn run(command: Command) -> u8 {
       summary = run_sweep(options)
       Console.print(summary.describe())
       if not summary.passes() { return 1 }
+    }
+    :move(grid, from, to, options) => {
+      run_move(to_layout(grid, from), to_layout(grid, to, options.border))
     }
   }
 

@@ -315,6 +315,11 @@ test "a layout or a cell that can't exist is refused" with scenarios {
     ("borders 4x11 2x3 6", "the rank must be from 0 to 5"),
     ("borders 4x11 2x3 -1 --old", "the rank must be from 0 to 5"),
     ("borders 4x11 2x3 0 --border -1", "--border"),
+    ("move 4x11 5x1 1x1", "grid can't fill"),
+    ("move 4x11 1x1 1x12", "grid can't fill"),
+    ("move 99999x99999 99999x99999 1x1", "more than 1,000,000,000 patches"),
+    ("move 99999x99999 1x1 99999x99999", "more than 1,000,000,000 patches"),
+    ("move 4x11 1x1 1x1 --border -1", "--border"),
     ("sweep --rows 0:3", "--rows: must be at least 1"),
     ("sweep --rows 3:1", "rising ranges"),
     ("sweep --rows 1", "every layout has too many patches"),
@@ -333,6 +338,7 @@ test "an option that's given twice is refused" with scenarios {
     ("sweep -b 3 --border=1", "--border"),
     ("compare 3x7 1x4 -b 2 --border 1", "--border"),
     ("borders 10x2 5x1 0 --border 3 --old --border 1", "--border"),
+    ("move 6x4 2x1 3x2 -b 2 --border 1", "--border"),
   )
 
   expect_refusal(arguments, "{option} was given twice")
@@ -376,4 +382,20 @@ test "a sweep's totals are those of every combination of its lists" (
     expect report.contains("Skipped for having too many patches: {skipped}\n") == (skipped > 0)
     expect report.contains("Layouts that divide evenly: {even}, of which 0 changed needlessly\n")
   })
+}
+
+test "move's totals are exact past 2^63" with scenarios {
+  expect_output(
+    "move 1000000000x1000000000 1x1 1x5 --border 1000000000",
+    """
+      Pieces: 15, traveling: 12
+      Cells: 15,000,000,000,000,000,000, traveling: 12,000,000,000,000,000,000
+      Most cells sent: 12,000,000,000,000,000,000, by rank 0
+      Most cells received: 3,000,000,000,000,000,000, by rank 1
+      """,
+  )
+}
+
+test "move names no busiest rank if nothing travels" with scenarios {
+  expect_output("move 6x4 1x1 1x1", "Pieces: 3, traveling: 0\nCells: 32, traveling: 0")
 }
