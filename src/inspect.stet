@@ -89,7 +89,7 @@ spec fn written_contents(layout: Layout, message: Transfer) -> [u8] {
     }
 }
 
-fn contents(layout: Layout, message: Transfer) -> Text {
+pub fn contents(layout: Layout, message: Transfer) -> Text {
   proved require message.is_in_range()
 
   claim result == written_contents(layout, message)

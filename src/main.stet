@@ -8,10 +8,10 @@ import ./formulas { New, Old }
 import ./inspect
 import ./layout { Layout, Width }
 import ./move { Move }
+import ./plan { Form }
 import ./report
 import ./series { Counts, Series }
 import ./sweep { Summary }
-import ./traffic
 
 // Divides a global grid into patches, and checks the new formulas against the old C module.
 // GRID is COLUMNSxROWS, as in 360x181, and PATCHES, FROM and TO are ACROSSxDOWN, as in 8x12.
@@ -35,6 +35,12 @@ data Compare {
 
 data MoveOptions {
   border: Width = 1,  // the width of the TO patches' borders, in cells
+  list: Bool,         // print every piece before the totals
+  table: Bool,        // print only the pieces, as CSV
+} where not (list and table), "--list and --table can't both be given"
+
+fn MoveOptions.form(self) -> Form {
+  if @table { :table } else if @list { :list } else { :totals }
 }
 
 // The defaults are grids from 3.75 degrees down to 1, with and without a row at each pole.
@@ -119,7 +125,9 @@ fn run_sweep(options: Sweep) -> Summary {
   summary
 }
 
-fn run_move(from: Layout, to: Layout) { Console.print(traffic.describe(Move(from, to))) }
+fn run_move(from: Layout, to: Layout, options: MoveOptions) {
+  plan.print(Move(from, to), options.form())
+}
 
 fn run(command: Command) -> u8 {
   // **As typed.** Each command works on the layout, and the cell or rank, that it was given.
@@ -153,7 +161,7 @@ fn run(command: Command) -> u8 {
       :borders(_, _, _, _) => inspect.print_borders returned _
       :compare(_, _, _) => Comparison.of<New> returned _
       :sweep(_) => run_sweep returned _
-      :move(_, _, _, _) => run_move returned _
+      :move(_, _, _, _) => plan.print returned _
     }
   }
 
@@ -197,7 +205,7 @@ fn run(command: Command) -> u8 {
       if not summary.passes() { return 1 }
     }
     :move(grid, from, to, options) => {
-      run_move(to_layout(grid, from), to_layout(grid, to, options.border))
+      run_move(to_layout(grid, from), to_layout(grid, to, options.border), options)
     }
   }
 

@@ -320,6 +320,7 @@ test "a layout or a cell that can't exist is refused" with scenarios {
     ("move 99999x99999 99999x99999 1x1", "more than 1,000,000,000 patches"),
     ("move 99999x99999 1x1 99999x99999", "more than 1,000,000,000 patches"),
     ("move 4x11 1x1 1x1 --border -1", "--border"),
+    ("move 4x11 1x1 1x1 --list --table", "--list and --table can't both be given"),
     ("sweep --rows 0:3", "--rows: must be at least 1"),
     ("sweep --rows 3:1", "rising ranges"),
     ("sweep --rows 1", "every layout has too many patches"),
@@ -398,4 +399,45 @@ test "move's totals are exact past 2^63" with scenarios {
 
 test "move names no busiest rank if nothing travels" with scenarios {
   expect_output("move 6x4 1x1 1x1", "Pieces: 3, traveling: 0\nCells: 32, traveling: 0")
+}
+
+test "move --list prints every piece, and then the totals" with scenarios {
+  expect_output(
+    "move 6x4 2x1 3x2 --list",
+    """
+      rank 1 to rank 0: columns 5, rows 0:2, placed at columns -1
+      rank 0 to rank 0: columns 0:2, rows 0:2
+      rank 0 to rank 1: columns 1:2, rows 0:2
+      rank 1 to rank 1: columns 3:4, rows 0:2
+      rank 1 to rank 2: columns 3:5, rows 0:2
+      rank 0 to rank 2: columns 0, rows 0:2, placed at columns 6
+      rank 1 to rank 3: columns 5, rows 1:3, placed at columns -1
+      rank 0 to rank 3: columns 0:2, rows 1:3
+      rank 0 to rank 4: columns 1:2, rows 1:3
+      rank 1 to rank 4: columns 3:4, rows 1:3
+      rank 1 to rank 5: columns 3:5, rows 1:3
+      rank 0 to rank 5: columns 0, rows 1:3, placed at columns 6
+      Pieces: 12, traveling: 10
+      Cells: 72, traveling: 57
+      Most cells sent: 30, by rank 1
+      Most cells received: 12, by rank 2
+      """,
+  )
+}
+
+test "move --table prints only its header and the pieces" with scenarios {
+  expect_output(
+    "move 5x3 2x1 1x2 --table",
+    """
+      sender,receiver,laps,column,row,width,height,from_column,from_row,to_column,to_row
+      1,0,-1,4,0,1,2,2,0,-1,0
+      0,0,0,0,0,2,2,0,0,0,0
+      1,0,0,2,0,3,2,0,0,2,0
+      0,0,1,0,0,1,2,0,0,5,0
+      1,1,-1,4,0,1,3,2,0,-1,-1
+      0,1,0,0,0,2,3,0,0,0,-1
+      1,1,0,2,0,3,3,0,0,2,-1
+      0,1,1,0,0,1,3,0,0,5,-1
+      """,
+  )
 }

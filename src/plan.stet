@@ -1,0 +1,41 @@
+// Prints a move: its totals and list for people, or its table for a model to load.
+import ./inspect
+import ./move { Move }
+import ./split
+import ./traffic
+import ./transfer { Transfer }
+
+pub type Form = totals | list | table
+
+const header = "sender,receiver,laps,column,row,width,height,from_column,from_row,to_column,to_row"
+
+fn list_line(move: Move, piece: Transfer) -> Text {
+  "rank {piece.from} to rank {piece.to}: {inspect.contents(move.to, piece)}"
+}
+
+fn table_line(move: Move, piece: Transfer) -> Text {
+  require move.has_sender(piece.from), move.to.has_rank(piece.to)
+
+  cells = piece.cells
+  placed = piece.destination(move.to)
+  source = move.source(piece.from)
+  target = split.patch(move.to, piece.to)
+  "{piece.from},{piece.to},{piece.laps},"
+    + "{cells.columns.start},{cells.rows.start},{cells.columns.size()},{cells.rows.size()},"
+    + "{cells.columns.start - source.columns.start},{cells.rows.start - source.rows.start},"
+    + "{placed.columns.start - target.columns.start},{placed.rows.start - target.rows.start}"
+}
+
+pub fn print(move: Move, form: Form) {
+  match form {
+    :totals => Console.print(traffic.describe(move))
+    :list => {
+      move.for_each(none, piece => Console.print(list_line(move, piece)))
+      Console.print(traffic.describe(move))
+    }
+    :table => {
+      Console.print(header)
+      move.for_each(none, piece => Console.print(table_line(move, piece)))
+    }
+  }
+}
