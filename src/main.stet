@@ -37,6 +37,7 @@ data MoveOptions {
   border: Width = 1,  // the width of the TO patches' borders, in cells
   list: Bool,         // print every piece before the totals
   table: Bool,        // print only the pieces, as CSV
+  rank: Int?,         // keep only the pieces that this rank sends or receives
 } where not (list and table), "--list and --table can't both be given"
 
 fn MoveOptions.form(self) -> Form {
@@ -68,7 +69,7 @@ Sweep is cli.Cli {
 
 Compare is cli.Cli { border as "-b --border WIDTH" }
 Borders is cli.Cli { border as "-b --border WIDTH", uses_old as "--old" }
-MoveOptions is cli.Cli { border as "-b --border WIDTH" }
+MoveOptions is cli.Cli { border as "-b --border WIDTH", rank as "--rank RANK" }
 
 fn Sweep.for_each(self, visit: fn(Pair, Pair, Width)) {
   @columns.for_each(columns => @rows.for_each(rows => {
@@ -126,7 +127,12 @@ fn run_sweep(options: Sweep) -> Summary {
 }
 
 fn run_move(from: Layout, to: Layout, options: MoveOptions) {
-  plan.print(Move(from, to), options.form())
+  ranks = max(from.patch_count(), to.patch_count())
+  if options.rank is some(rank) and not (0 <= rank < ranks) {
+    fail BadArgument { message: "the rank must be from 0 to {ranks - 1}" }
+  }
+
+  plan.print(Move(from, to), options.rank, options.form())
 }
 
 fn run(command: Command) -> u8 {

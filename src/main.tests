@@ -321,6 +321,9 @@ test "a layout or a cell that can't exist is refused" with scenarios {
     ("move 99999x99999 1x1 99999x99999", "more than 1,000,000,000 patches"),
     ("move 4x11 1x1 1x1 --border -1", "--border"),
     ("move 4x11 1x1 1x1 --list --table", "--list and --table can't both be given"),
+    ("move 12x7 5x2 3x2 --rank 10", "the rank must be from 0 to 9"),
+    ("move 12x7 3x2 5x2 --rank 10 --table", "the rank must be from 0 to 9"),
+    ("move 12x7 5x2 3x2 --rank -1 --list", "the rank must be from 0 to 9"),
     ("sweep --rows 0:3", "--rows: must be at least 1"),
     ("sweep --rows 3:1", "rising ranges"),
     ("sweep --rows 1", "every layout has too many patches"),
@@ -340,6 +343,7 @@ test "an option that's given twice is refused" with scenarios {
     ("compare 3x7 1x4 -b 2 --border 1", "--border"),
     ("borders 10x2 5x1 0 --border 3 --old --border 1", "--border"),
     ("move 6x4 2x1 3x2 -b 2 --border 1", "--border"),
+    ("move 6x4 2x1 3x2 --rank 0 --rank 1", "--rank"),
   )
 
   expect_refusal(arguments, "{option} was given twice")
@@ -438,6 +442,32 @@ test "move --table prints only its header and the pieces" with scenarios {
       0,1,0,0,0,2,3,0,0,0,-1
       1,1,0,2,0,3,3,0,0,2,-1
       0,1,1,0,0,1,3,0,0,5,-1
+      """,
+  )
+}
+
+test "move --rank counts only that rank's pieces, and names no busiest rank" with scenarios {
+  expect_output("move 6x4 2x1 3x2 --rank 1", "Pieces: 7, traveling: 6\nCells: 42, traveling: 36")
+}
+
+test "move --rank takes a rank that's in only one layout" with scenarios {
+  expect_output(
+    "move 6x4 2x1 3x2 --rank 5 --list",
+    """
+      rank 1 to rank 5: columns 3:5, rows 1:3
+      rank 0 to rank 5: columns 0, rows 1:3, placed at columns 6
+      Pieces: 2, traveling: 2
+      Cells: 12, traveling: 12
+      """,
+  )
+
+  expect_output(
+    "move 6x4 3x2 2x1 --rank 5 --list",
+    """
+      rank 5 to rank 0: columns 5, rows 2:3, placed at columns -1
+      rank 5 to rank 1: columns 4:5, rows 2:3
+      Pieces: 2, traveling: 2
+      Cells: 6, traveling: 6
       """,
   )
 }

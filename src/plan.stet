@@ -26,16 +26,16 @@ fn table_line(move: Move, piece: Transfer) -> Text {
     + "{placed.columns.start - target.columns.start},{placed.rows.start - target.rows.start}"
 }
 
-pub fn print(move: Move, form: Form) {
+pub fn print(move: Move, only: Int?, form: Form) {
   match form {
-    :totals => Console.print(traffic.describe(move))
+    :totals => Console.print(traffic.describe(move, only))
     :list => {
-      move.for_each(none, piece => Console.print(list_line(move, piece)))
-      Console.print(traffic.describe(move))
+      move.for_each(only, piece => Console.print(list_line(move, piece)))
+      Console.print(traffic.describe(move, only))
     }
     :table => {
       Console.print(header)
-      move.for_each(none, piece => Console.print(table_line(move, piece)))
+      move.for_each(only, piece => Console.print(table_line(move, piece)))
     }
   }
 }

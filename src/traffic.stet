@@ -56,14 +56,15 @@ fn most(ranks: Count, cells_of: fn(Int) -> i128) -> Most {
   best
 }
 
-pub fn describe(move: Move) -> Text {
+// Counts every piece, or just one rank's.
+pub fn describe(move: Move, only: Int?) -> Text {
   var totals = Totals {}
-  move.for_each(none, piece => totals.add(piece))
+  move.for_each(only, piece => totals.add(piece))
 
   var text = "Pieces: {with_commas(totals.pieces)}, "
   text += "traveling: {with_commas(totals.traveling_pieces)}\n"
   text += "Cells: {with_commas(totals.cells)}, traveling: {with_commas(totals.traveling_cells)}"
-  if totals.traveling_pieces > 0 {
+  if only is none and totals.traveling_pieces > 0 {
     sent = most(move.sender_count(), rank => cells_sent(move, rank))
     received = most(move.to.patch_count(), rank => cells_received(move, rank))
     text += "\nMost cells sent: {sent}\nMost cells received: {received}"

@@ -22,5 +22,5 @@ test "the totals are those of the pieces that following each cell gives" (small:
     expected.push("Most cells received: {busiest(traveling, piece => piece.to)}")
   }
 
-  expect describe(Move(small.from(), small.to())) == expected.join("\n")
+  expect describe(Move(small.from(), small.to()), none) == expected.join("\n")
 }
