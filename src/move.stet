@@ -1,14 +1,14 @@
 // The pieces that carry a model's data from one set of patches to another.
 //
 // They're visited one at a time, and never listed, since even one rank can have billions.
-import ./axis { Axis }
+import ./cuts { Cuts }
 import ./geometry { Rect, Span }
 import ./layout { Count, Layout, max_count }
 import ./split
 import ./transfer { Transfer }
 
 // The data is cut by `longitude` and `latitude`, and is wanted in the patches and borders of `to`.
-pub data Move { longitude: Axis, latitude: Axis, to: Layout }
+pub data Move { longitude: Cuts, latitude: Cuts, to: Layout }
   where longitude.cells == to.columns
     and latitude.cells == to.rows
     and longitude.patches * latitude.patches <= max_count
@@ -17,7 +17,7 @@ pub data Move { longitude: Axis, latitude: Axis, to: Layout }
 pub fn Move.new(from: Layout, to: Layout) -> Move {
   require from.columns == to.columns, from.rows == to.rows
 
-  Move { longitude: split.longitude(from), latitude: split.latitude(from), to }
+  Move { longitude: Cuts(split.longitude(from)), latitude: Cuts(split.latitude(from)), to }
 }
 
 pub fn Move.sender_count(self) -> Count { @longitude.patches * @latitude.patches }
