@@ -48,13 +48,22 @@ fn Move.piece(self, from: Int, to: Int, laps: Int) -> Transfer {
   Transfer { from, to, cells: @source(from).overlap(wanted), laps }
 }
 
+// The indexes of the patches that a rank receives from. Those along longitude go on for each lap.
+pub fn Move.senders_to(self, receiver: Int) -> Rect {
+  require @to.has_rank(receiver)
+
+  reach = @reach(receiver)
+  Rect {
+    columns: @longitude.owners(reach.columns),
+    rows: @latitude.owners(reach.rows).overlap(Span { start: 0, end: @latitude.patches }),
+  }
+}
+
 // In order of first row, and then of the first column where they're placed.
 pub fn Move.for_each_received(self, receiver: Int, visit: fn(Transfer)) {
   require @to.has_rank(receiver)
 
-  reach = @reach(receiver)
-  across = @longitude.owners(reach.columns)
-  down = @latitude.owners(reach.rows).overlap(Span { start: 0, end: @latitude.patches })
+  Rect { columns: across, rows: down } = @senders_to(receiver)
   for y in down.start..down.end {
     for x in across.start..across.end {
       sender = y * @longitude.patches + x.floor_mod(@longitude.patches)
