@@ -8,6 +8,7 @@ import ./formulas { New, Old }
 import ./inspect
 import ./layout { Layout, Width }
 import ./move { Move }
+import ./old_move
 import ./plan { Form }
 import ./report
 import ./series { Counts, Series }
@@ -35,6 +36,7 @@ data Compare {
 
 data MoveOptions {
   border: Width = 1,  // the width of the TO patches' borders, in cells
+  uses_old: Bool,     // the C module cut the FROM patches
   list: Bool,         // print every piece before the totals
   table: Bool,        // print only the pieces, as CSV
   rank: Int?,         // keep only the pieces that this rank sends or receives
@@ -69,7 +71,10 @@ Sweep is cli.Cli {
 
 Compare is cli.Cli { border as "-b --border WIDTH" }
 Borders is cli.Cli { border as "-b --border WIDTH", uses_old as "--old" }
-MoveOptions is cli.Cli { border as "-b --border WIDTH", rank as "--rank RANK" }
+
+MoveOptions is cli.Cli {
+  border as "-b --border WIDTH", uses_old as "--old", rank as "--rank RANK"
+}
 
 fn Sweep.for_each(self, visit: fn(Pair, Pair, Width)) {
   @columns.for_each(columns => @rows.for_each(rows => {
@@ -132,7 +137,8 @@ fn run_move(from: Layout, to: Layout, options: MoveOptions) {
     fail BadArgument { message: "the rank must be from 0 to {ranks - 1}" }
   }
 
-  plan.print(Move(from, to), options.rank, options.form())
+  move = if options.uses_old { old_move.read(from, to, options.rank) } else { Move(from, to) }
+  plan.print(move, options.rank, options.form())
 }
 
 fn run(command: Command) -> u8 {

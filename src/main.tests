@@ -1,4 +1,6 @@
 // These run the real main, and the real C module, on a simulated machine.
+import sim
+import tasks
 import server/scenarios { CommandResult, run_command }
 import ./helpers { rect }
 import ./legacy { Legacy }
@@ -470,4 +472,95 @@ test "move --rank takes a rank that's in only one layout" with scenarios {
       Cells: 6, traveling: 6
       """,
   )
+}
+
+test "move --old starts from the C module's patches" with scenarios {
+  expect_output(
+    "move 4x11 1x4 1x4 --old --border 0 --list",
+    """
+      rank 0 to rank 0: columns 0:3, rows 0:1
+      rank 1 to rank 1: columns 0:3, rows 2:3
+      rank 2 to rank 1: columns 0:3, rows 4
+      rank 2 to rank 2: columns 0:3, rows 5
+      rank 3 to rank 2: columns 0:3, rows 6:7
+      rank 3 to rank 3: columns 0:3, rows 8:10
+      Pieces: 6, traveling: 2
+      Cells: 44, traveling: 12
+      Most cells sent: 8, by rank 3
+      Most cells received: 8, by rank 2
+      """,
+  )
+}
+
+test "move --old counts the cells that change owner" with scenarios {
+  expect_output(
+    "move 360x181 8x64 8x64 --old --border 0",
+    """
+      Pieces: 832, traveling: 800
+      Cells: 65,160, traveling: 62,280
+      Most cells sent: 2,340, by rank 504
+      Most cells received: 135, by rank 24
+      """,
+  )
+}
+
+test "move --old moves nothing on a grid that divides evenly" with scenarios {
+  expect_output(
+    "move 12x6 3x2 3x2 --old --border 0",
+    """
+      Pieces: 6, traveling: 0
+      Cells: 72, traveling: 0
+      """,
+  )
+}
+
+test "move --table gives offsets from the old patch and the new one" with scenarios {
+  expect_output(
+    "move 7x5 4x2 2x2 --old --rank 3 --table",
+    """
+      sender,receiver,laps,column,row,width,height,from_column,from_row,to_column,to_row
+      3,0,-1,6,0,1,2,3,0,-1,0
+      3,0,0,3,0,1,2,0,0,3,0
+      3,1,0,3,0,4,2,0,0,0,0
+      3,2,-1,6,1,1,1,3,1,-1,-1
+      3,2,0,3,1,1,1,0,1,3,-1
+      2,3,0,2,1,1,1,0,1,-1,-1
+      3,3,0,3,1,4,1,0,1,0,-1
+      0,3,1,0,1,1,1,0,1,4,-1
+      6,3,0,2,2,1,3,0,0,-1,0
+      7,3,0,3,2,4,3,0,0,0,0
+      4,3,1,0,2,1,3,0,0,4,0
+      """,
+  )
+}
+
+test "move --rank reads only a few of a billion patches" with scenarios {
+  expect_output(
+    "move 1000000000x1000000000 40000x25000 30000x20000 --old --rank 599999999 --list",
+    """
+      rank 599999999 to rank 359970000: columns 999999999, rows 599960000:599999999, placed at columns -1
+      rank 599999999 to rank 359999999: columns 999975000:999999999, rows 599960000:599999999
+      rank 599999999 to rank 360000000: columns 999999999, rows 599999999, placed at columns -1
+      rank 599999999 to rank 360029999: columns 999975000:999999999, rows 599999999
+      rank 999959998 to rank 599999999: columns 999966665:999974999, rows 999949999:999959999
+      rank 999959999 to rank 599999999: columns 999975000:999999999, rows 999949999:999959999
+      rank 999920000 to rank 599999999: columns 0, rows 999949999:999959999, placed at columns 1000000000
+      rank 999999998 to rank 599999999: columns 999966665:999974999, rows 999960000:999999999
+      rank 999999999 to rank 599999999: columns 999975000:999999999, rows 999960000:999999999
+      rank 999960000 to rank 599999999: columns 0, rows 999960000:999999999, placed at columns 1000000000
+      Pieces: 10, traveling: 10
+      Cells: 2,666,898,337, traveling: 2,666,898,337
+      """,
+  )
+}
+
+// A panic exits with 101, which a simulated machine takes for a failed test.
+test "move panics before it prints anything, if the C module loses a cell" {
+  sim.allow_panics(1)
+  (list, table) = each((false, false), (true, false), (false, true))
+  options = MoveOptions { uses_old: true, list, table, rank: each(none, some(0)) }
+  command = Command.move(Pair { x: 4, y: 2 }, Pair { x: 2, y: 1 }, Pair { x: 1, y: 1 }, options)
+  Legacy.patch.answer_next(rect(3, 4, 0, 2))
+  expect tasks.isolated(() => run(command)) fails tasks.StopReport(_)
+  expect Console.print never called
 }

@@ -28,3 +28,19 @@ has '^0 of 2,009,900,000,000,000,000 border cells are missing$'
 
 "$PROGRAM" borders ${billion}x$billion ${billion}x1 999999999 --border $billion --old > out
 has '^1,999,999,998,000,000,000 of 2,000,000,000,000,000,000 border cells are missing$'
+
+# A 1 km grid. The borders add 2 columns to each of 500 patches, and 2 rows at each of 399 cuts.
+for cut_by in "" --old; do
+  "$PROGRAM" move 43200x21601 512x512 500x400 $cut_by > out
+  has "^Cells: 990,035,800, traveling: "
+done
+
+# One rank among a billion, with all the patches in one direction.
+for patches in ${billion}x1 1x$billion; do
+  "$PROGRAM" move ${billion}x$billion $patches $patches --old --rank 500000000 --border 0 > out
+  has '^Pieces: 1, traveling: 0$'
+done
+
+# One cell, on two million laps.
+"$PROGRAM" move 1x1 1x1 1x1 --border 1000000 --old > out
+has '^Pieces: 2,000,001, traveling: 0$'
