@@ -3,7 +3,7 @@
 // Patch i starts at i * cells / patches, rounded down, which spreads the leftover cells evenly.
 // The same formula carries on around the globe: patch -1 is the last patch, one lap to the west.
 import ./geometry { Span }
-import ./layout { Count }
+import ./layout { Count, max_count }
 
 pub data Axis { cells: Count, patches: Count } where patches <= cells
 
@@ -14,6 +14,8 @@ pub proof fn Axis.repeats_each_lap(self, index: Int, laps: Int) {
 }
 
 pub fn Axis.patch(self, index: Int) -> Span {
+  proved require -max_count <= index <= max_count
+
   claim result.start == @boundary(index) and result.end == @boundary(index + 1)
   claim result.start < result.end
   claim if 0 <= index < @patches { 0 <= result.start and result.end <= @cells }
@@ -28,6 +30,8 @@ pub fn Axis.patch(self, index: Int) -> Span {
 }
 
 pub fn Axis.owner(self, position: Int) -> Int {
+  proved require -3 * max_count <= position <= 3 * max_count
+
   claim @boundary(result) <= position < @boundary(result + 1)
   claim every index: Int { (@boundary(index) <= position) == (index <= result) }
   claim if 0 <= position < @cells { 0 <= result < @patches }
@@ -37,6 +41,8 @@ pub fn Axis.owner(self, position: Int) -> Int {
 
 // The indexes of the patches that hold any of these positions.
 pub fn Axis.owners(self, positions: Span) -> Span {
+  proved require -2 * max_count <= positions.start < positions.end <= 2 * max_count
+
   claim every index: Int {
     result.has(index)
       == (positions.start < @boundary(index + 1) and @boundary(index) < positions.end)

@@ -2,9 +2,11 @@
 //
 // Between two known boundaries, patches share the cells by the new formula. So the new split needs
 // only the grid's two edges, and part of another split can be used without reading all of it.
+part proofs/cuts
+
 import ./axis { Axis }
 import ./geometry { Span }
-import ./layout { Count, Width }
+import ./layout { Count, Width, max_count }
 
 // The patch with this index starts at this position.
 pub data Pin { index: Width, position: Width }
@@ -15,8 +17,46 @@ fn has_room(low: Pin, high: Pin) -> Bool {
 }
 
 pub type Cuts { pub readonly cells: Count, pub readonly patches: Count, pins: List<Pin> }
+  claim @pins.size >= 2 and @pins[0].index == 0 and @pins[0].position == 0
+  claim @pins[@pins.size - 1].index == @patches and @pins[@pins.size - 1].position == @cells
+  claim are_spaced(@pins)
+
+spec fn are_spaced(pins: [Pin]) -> Bool {
+  every high in 0..pins.size {
+    every low in 0..high { has_room(pins[low], pins[high]) }
+  }
+}
+
+// Where a patch starts. As on an Axis, indexes carry on around the globe.
+pub spec fn Cuts.boundary(self, index: Int) -> Int {
+  opaque
+  @start(index.floor_mod(@patches)) + index.floor_div(@patches) * @cells
+}
+
+pub proof fn Cuts.repeats_each_lap(self, index: Int, laps: Int) {
+  claim @boundary(index + laps * @patches) == @boundary(index) + laps * @cells
+
+  prove (index + laps * @patches).floor_div(@patches) == index.floor_div(@patches) + laps
+  prove (index + laps * @patches).floor_mod(@patches) == index.floor_mod(@patches)
+}
+
+pub proof fn Cuts.rises(self, low: Int, high: Int) {
+  decreases high - low
+
+  claim if low <= high { @boundary(high) - @boundary(low) >= high - low }
+
+  if low < high {
+    @rises(low, high - 1)
+    @has_cells(high - 1)
+  }
+}
 
 pub fn Cuts.new(axis: Axis) -> Cuts {
+  claim result.cells == axis.cells and result.patches == axis.patches
+  claim every index in 0..=axis.patches { result.boundary(index) == axis.boundary(index) } by {
+    result.lies_between_pins(0, index)
+  }
+
   Cuts { cells: axis.cells, patches: axis.patches, pins: [first_pin, last_pin(axis)] }
 }
 
@@ -26,10 +66,14 @@ fn last_pin(axis: Axis) -> Pin { Pin { index: axis.patches, position: axis.cells
 
 // `inner` has boundaries inside the grid, in order. Returns none if a patch would have no cells.
 pub fn Cuts.pinned(axis: Axis, inner: [Pin]) -> Cuts? {
+  claim if result is some(cuts) { cuts.cells == axis.cells and cuts.patches == axis.patches }
+
   var pins: List<Pin> = [first_pin]
   pins.extend(inner)
   pins.push(last_pin(axis))
   for at in 1..pins.size {
+    invariant are_spaced(pins[..at])
+
     if not has_room(pins[at - 1], pins[at]) { return none }
   }
 
@@ -38,6 +82,8 @@ pub fn Cuts.pinned(axis: Axis, inner: [Pin]) -> Cuts? {
 
 // The patches from one pin to the next.
 fn Cuts.stretch(self, at: Int) -> Axis {
+  proved require 0 <= at < @pins.size - 1
+
   (low, high) = (@pins[at], @pins[at + 1])
   Axis { cells: high.position - low.position, patches: high.index - low.index }
 }
@@ -45,22 +91,55 @@ fn Cuts.stretch(self, at: Int) -> Axis {
 pub fn Cuts.patch(self, index: Int) -> Span {
   require 0 <= index < @patches
 
+  claim result.start == @boundary(index) and result.end == @boundary(index + 1)
+  claim 0 <= result.start < result.end <= @cells
+
   at = @pins.partition_point(pin => pin.index <= index) - 1
   low = @pins[at]
+  proof @lies_between_pins(at, index)
+  proof @lies_between_pins(at, index + 1)
   within = @stretch(at).patch(index - low.index)
   Span { start: low.position + within.start, end: low.position + within.end }
 }
 
-// As on an Axis, indexes carry on around the globe.
 fn Cuts.owner(self, position: Int) -> Int {
+  proved require -3 * max_count <= position <= 3 * max_count
+
+  claim @boundary(result) <= position < @boundary(result + 1)
+  claim -4 * max_count <= result <= 4 * max_count
+
   on_grid = position.floor_mod(@cells)
   at = @pins.partition_point(pin => pin.position <= on_grid) - 1
   low = @pins[at]
   index = low.index + @stretch(at).owner(on_grid - low.position)
+  proof @lies_between_pins(at, index)
+  proof @lies_between_pins(at, index + 1)
+  proof @repeats_each_lap(index, position.floor_div(@cells))
+  proof @repeats_each_lap(index + 1, position.floor_div(@cells))
   index + position.floor_div(@cells) * @patches
 }
 
 // The indexes of the patches that hold any of these positions.
 pub fn Cuts.owners(self, positions: Span) -> Span {
-  Span { start: @owner(positions.start), end: @owner(positions.end - 1) + 1 }
+  proved require -2 * max_count <= positions.start < positions.end <= 2 * max_count
+
+  claim -4 * max_count <= result.start < result.end <= 4 * max_count + 1
+  claim every index: Int {
+    result.has(index)
+      == (positions.start < @boundary(index + 1) and @boundary(index) < positions.end)
+  }
+
+  (first, last) = (@owner(positions.start), @owner(positions.end - 1))
+  proof @rises(last + 1, first)
+  prove every index: Int {
+    (first <= index) == (positions.start < @boundary(index + 1))
+      and (index <= last) == (@boundary(index) < positions.end)
+  } by {
+    @rises(index + 1, first)
+    @rises(first + 1, index + 1)
+    @rises(index, last)
+    @rises(last + 1, index)
+  }
+
+  Span { start: first, end: last + 1 }
 }

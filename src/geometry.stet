@@ -37,6 +37,14 @@ pub fn Span.grown(self, margin: Int) -> Span {
 
 // The places that the span passes on a ring of this size, each once and in rising order.
 pub fn Span.on_ring(self, size: Count) -> [Span; 2] {
+  proved require fits(@end - @start), @end - @start <= 10 * max_count
+
+  claim 0 <= result[0].start and result[0].end <= result[1].start
+  claim 0 <= result[1].start and result[1].end <= size
+  claim every position in @start..@end {
+    result[0].has(position.floor_mod(size)) or result[1].has(position.floor_mod(size))
+  }
+
   start = @start.floor_mod(size)
   end = start + @size()
   [Span { start: 0, end: min(end - size, start) }, Span { start, end: min(end, size) }]

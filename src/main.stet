@@ -132,6 +132,8 @@ fn run_sweep(options: Sweep) -> Summary {
 }
 
 fn run_move(from: Layout, to: Layout, options: MoveOptions) {
+  proved require from.columns == to.columns, from.rows == to.rows
+
   ranks = max(from.patch_count(), to.patch_count())
   if options.rank is some(rank) and not (0 <= rank < ranks) {
     fail BadArgument { message: "the rank must be from 0 to {ranks - 1}" }

@@ -1,6 +1,8 @@
 // The pieces that carry a model's data from one set of patches to another.
 //
 // They're visited one at a time, and never listed, since even one rank can have billions.
+part proofs/move
+
 import ./cuts { Cuts }
 import ./geometry { Rect, Span }
 import ./layout { Count, Layout, max_count }
@@ -28,10 +30,51 @@ pub fn Move.has_sender(self, rank: Int) -> Bool { 0 <= rank < @sender_count() }
 pub fn Move.source(self, sender: Int) -> Rect {
   require @has_sender(sender)
 
+  claim 0 <= result.columns.start < result.columns.end <= @to.columns
+  claim 0 <= result.rows.start < result.rows.end <= @to.rows
+
   Rect {
     columns: @longitude.patch(sender % @longitude.patches),
     rows: @latitude.patch(sender / @longitude.patches),
   }
+}
+
+// Whether this is a piece: all that one rank's cells give to another's new patch and border on one
+// lap, and not empty.
+pub spec fn Move.is_due(self, piece: Transfer) -> Bool {
+  if not @has_sender(piece.from) or not @to.has_rank(piece.to) { return false }
+
+  source = @source(piece.from)
+  target = split.patch(@to, piece.to)
+  shift = piece.laps * @to.columns
+  Rect { columns, rows } = piece.cells
+  columns.start == max(source.columns.start, target.columns.start - @to.border - shift)
+    and columns.end == min(source.columns.end, target.columns.end + @to.border - shift)
+    and rows.start == max(source.rows.start, target.rows.start - @to.border)
+    and rows.end == min(source.rows.end, target.rows.end + @to.border)
+    and columns.start < columns.end
+    and rows.start < rows.end
+}
+
+// By receiver, then first row, then the first column where they're placed.
+pub spec fn Move.precedes(self, a: Transfer, b: Transfer) -> Bool {
+  if a.to != b.to { return a.to < b.to }
+  if a.cells.rows.start != b.cells.rows.start { return a.cells.rows.start < b.cells.rows.start }
+  a.cells.columns.start + a.laps * @to.columns < b.cells.columns.start + b.laps * @to.columns
+}
+
+// A claim can't name the calls of a closure, so every piece is visited through this.
+fn hand_over(piece: Transfer, visit: fn(Transfer)) {
+  proved require piece.is_in_range()
+
+  visit(piece)
+}
+
+spec fn was_visited(piece: Transfer) -> Bool { hand_over(piece, _) returned _ }
+
+// Nothing precedes itself, so this also means that the piece hasn't come before.
+spec fn Move.comes_next(self, piece: Transfer) -> Bool {
+  every hand_over(earlier, _) returned _ { @precedes(earlier, piece) }
 }
 
 // A rank's new patch with its border, which may go past the poles.
@@ -43,6 +86,10 @@ fn Move.reach(self, receiver: Int) -> Rect {
 
 fn Move.piece(self, from: Int, to: Int, laps: Int) -> Transfer {
   require @has_sender(from), @to.has_rank(to)
+  proved require -5 * max_count <= laps <= 5 * max_count
+
+  claim result.from == from and result.to == to and result.laps == laps
+  claim @is_due(result) == @is_in_reach(from, to, laps)
 
   wanted = @reach(to).moved_east(-laps * @to.columns)
   Transfer { from, to, cells: @source(from).overlap(wanted), laps }
@@ -51,6 +98,18 @@ fn Move.piece(self, from: Int, to: Int, laps: Int) -> Transfer {
 // The indexes of the patches that a rank receives from. Those along longitude go on for each lap.
 pub fn Move.senders_to(self, receiver: Int) -> Rect {
   require @to.has_rank(receiver)
+
+  claim -4 * max_count <= result.columns.start < result.columns.end <= 4 * max_count + 1
+  claim 0 <= result.rows.start <= 4 * max_count and 0 <= result.rows.end <= @latitude.patches
+  claim every from in 0..@sender_count() {
+    every laps: Int {
+      @is_in_reach(from, receiver, laps)
+        == (result.columns.start <= @x(from, laps) < result.columns.end
+          and result.rows.start <= @y(from) < result.rows.end)
+    }
+  } by {
+    @lies_at_its_indexes(from, laps)
+  }
 
   reach = @reach(receiver)
   Rect {
@@ -63,12 +122,76 @@ pub fn Move.senders_to(self, receiver: Int) -> Rect {
 pub fn Move.for_each_received(self, receiver: Int, visit: fn(Transfer)) {
   require @to.has_rank(receiver)
 
+  claim before hand_over(piece, _) {
+    @is_due(piece) and piece.to == receiver and @comes_next(piece)
+  }
+
+  claim every piece: Transfer {
+    was_visited(piece) == (@is_due(piece) and piece.to == receiver)
+  }
+
   Rect { columns: across, rows: down } = @senders_to(receiver)
   for y in down.start..down.end {
     for x in across.start..across.end {
+      invariant every piece: Transfer {
+        was_visited(piece)
+          == (@is_due(piece) and piece.to == receiver and @comes_from_before(piece, x, y))
+      }
+
       sender = y * @longitude.patches + x.floor_mod(@longitude.patches)
-      visit(@piece(sender, receiver, x.floor_div(@longitude.patches)))
+      laps = x.floor_div(@longitude.patches)
+      proof @is_the_only_sender_at(x, y, sender, laps)
+      next = @piece(sender, receiver, laps)
+      prove @is_due(next)
+      prove every piece: Transfer {
+        if @is_due(piece) and piece.to == receiver and @comes_from_before(piece, x, y) {
+          @precedes(piece, next)
+        }
+      } by {
+        @senders_give_the_order(piece, next)
+      }
+
+      hand_over(next, visit)
     }
+  }
+}
+
+// The indexes of the new patches that a rank sends to. Reach goes both ways, so they're those that
+// a border around its own cells would touch.
+fn Move.receivers_from(self, sender: Int) -> Rect {
+  require @has_sender(sender)
+
+  claim -4 * max_count <= result.columns.start < result.columns.end <= 4 * max_count
+  claim 0 <= result.rows.start <= 4 * max_count and result.rows.end <= @to.down
+  claim every to in 0..@to.patch_count() {
+    every laps: Int {
+      @is_in_reach(sender, to, laps)
+        == (result.columns.start <= to % @to.across - laps * @to.across < result.columns.end
+          and result.rows.start <= to / @to.across < result.rows.end)
+    }
+  } by {
+    receiver_lies_at_its_indexes(@to, to, laps)
+  }
+
+  near = @source(sender).grown(@to.border)
+  Rect {
+    columns: split.longitude(@to).owners(near.columns),
+    rows: split.latitude(@to).owners(near.rows).overlap(Span { start: 0, end: @to.down }),
+  }
+}
+
+// The laps on which these indexes, in an endless row of patches, pass the patch at x.
+fn laps_past(indexes: Span, x: Int, across: Count) -> Span {
+  proved require -4 * max_count <= indexes.start < indexes.end <= 4 * max_count, 0 <= x < across
+
+  claim -5 * max_count <= result.start <= result.end <= 5 * max_count + 1
+  claim every laps: Int {
+    result.has(laps) == (indexes.start <= x - laps * across < indexes.end)
+  }
+
+  Span {
+    start: (x - indexes.end).floor_div(across) + 1,
+    end: (x - indexes.start).floor_div(across) + 1,
   }
 }
 
@@ -76,29 +199,88 @@ pub fn Move.for_each_received(self, receiver: Int, visit: fn(Transfer)) {
 pub fn Move.for_each_sent(self, sender: Int, receivers: Span, visit: fn(Transfer)) {
   require @has_sender(sender)
 
-  // Reach goes both ways, so it sends to the patches that a border around its own cells would
-  // touch.
-  near = @source(sender).grown(@to.border)
-  across = split.longitude(@to).owners(near.columns)
-  down = split.latitude(@to).owners(near.rows).overlap(Span { start: 0, end: @to.down })
+  claim before hand_over(piece, _) { @is_sent(piece, sender, receivers) and @comes_next(piece) }
+
+  claim every piece: Transfer { was_visited(piece) == @is_sent(piece, sender, receivers) }
+
+  Rect { columns: across, rows: down } = @receivers_from(sender)
+  runs = across.on_ring(@to.across)
+  prove every piece: Transfer {
+    if @is_sent(piece, sender, receivers) {
+      down.has(piece.to / @to.across)
+        and (runs[0].has(piece.to % @to.across) or runs[1].has(piece.to % @to.across))
+    }
+  } by {
+    prove @is_in_reach(sender, piece.to, piece.laps)
+    prove (piece.to % @to.across - piece.laps * @to.across).floor_mod(@to.across)
+      == piece.to % @to.across
+  }
+
   for y in down.start..down.end {
-    for run in across.on_ring(@to.across) {
+    invariant every piece: Transfer {
+      was_visited(piece) == (@is_sent(piece, sender, receivers) and piece.to / @to.across < y)
+    }
+
+    for at, run in runs {
+      invariant every piece: Transfer {
+        was_visited(piece)
+          == (@is_sent(piece, sender, receivers)
+            and @goes_before(
+              piece,
+              if at == 0 { 0 } else if at == 1 { runs[1].start } else { @to.across },
+              y,
+            ))
+      }
+
       for x in run.start..run.end {
+        invariant every piece: Transfer {
+          was_visited(piece) == (@is_sent(piece, sender, receivers) and @goes_before(piece, x, y))
+        }
+
         receiver = y * @to.across + x
+        proof @is_the_only_receiver_at(x, y, receiver)
         if not receivers.has(receiver) { continue }
 
-        first = (x - across.end).floor_div(@to.across) + 1
-        last = (x - across.start).floor_div(@to.across)
-        for laps in first..last + 1 { visit(@piece(sender, receiver, laps)) }
+        passes = laps_past(across, x, @to.across)
+        prove every laps: Int { @is_in_reach(sender, receiver, laps) == passes.has(laps) }
+        for laps in passes.start..passes.end {
+          invariant every piece: Transfer {
+            was_visited(piece)
+              == (@is_sent(piece, sender, receivers)
+                and (piece.to < receiver or (piece.to == receiver and piece.laps < laps)))
+          }
+
+          hand_over(@piece(sender, receiver, laps), visit)
+        }
       }
     }
   }
 }
 
+spec fn Move.is_sent(self, piece: Transfer, sender: Int, receivers: Span) -> Bool {
+  @is_due(piece) and piece.from == sender and receivers.has(piece.to)
+}
+
+// Whether a piece belongs to the whole move, or to one rank's part of it.
+pub spec fn Move.is_listed(self, piece: Transfer, only: Int?) -> Bool {
+  @is_due(piece) and (only is none or only == piece.from or only == piece.to)
+}
+
 // Every piece in order, or just those that one rank sends or receives.
 pub fn Move.for_each(self, only: Int?, visit: fn(Transfer)) {
+  // **Told once, in order.** It visits every piece that it should, and no other.
+  claim before hand_over(piece, _) { @is_listed(piece, only) and @comes_next(piece) }
+  claim every piece: Transfer { was_visited(piece) == @is_listed(piece, only) }
+
   rank = only else {
-    for receiver in 0..@to.patch_count() { @for_each_received(receiver, visit) }
+    for receiver in 0..@to.patch_count() {
+      invariant every piece: Transfer {
+        was_visited(piece) == (@is_due(piece) and piece.to < receiver)
+      }
+
+      @for_each_received(receiver, visit)
+    }
+
     return
   }
 

@@ -6,7 +6,7 @@ import ./axis { Axis }
 import ./cuts { Cuts, Pin }
 import ./formulas { Formulas, Old }
 import ./geometry { Rect, Span }
-import ./layout { Layout, Width }
+import ./layout { Layout, Width, max_count }
 import ./move { Move }
 import ./split
 
@@ -14,62 +14,76 @@ fn unusable() -> never {
   panic("the C module's patches line up, and hold each cell exactly once")
 }
 
-// The patches in these columns and rows of patches.
-data Block { across: List<Int>, down: List<Int> }
+// A patch's place in an endless row of patches, which goes on for each lap, and which row that is.
+type Index = Int where -4 * max_count <= it <= 4 * max_count
+data Place { x: Index, y: Index }
 
-// Takes in the neighbors too, since one of them could claim the same cells.
-fn Block.around(from: Layout, indexes: Rect) -> Block {
-  across = Span { start: indexes.columns.start - 1, end: indexes.columns.end + 1 }
-  down = Span { start: max(indexes.rows.start - 1, 0), end: min(indexes.rows.end + 1, from.down) }
-  Block { across: across.on_ring(from.across).flat_map(run => numbers(run)), down: numbers(down) }
-}
-
-fn numbers(span: Span) -> List<Int> { List.filled_by(span.size(), at => span.start + at) }
+// The patches from one corner to the other, with both.
+data Block { first: Place, last: Place }
 
 // The patches that matter to the whole move, or to one rank's pieces.
-fn blocks(from: Layout, to: Layout, only: Int?, senders_to: fn(Int) -> Rect) -> List<Block> {
-  rank = only else return [Block.around(from, indexes((0, 0), (from.across - 1, from.down - 1)))]
+fn blocks(from: Layout, to: Layout, only: Int?, senders_to: fn(Int) -> Block) -> List<Block> {
+  last = Place { x: from.across - 1, y: from.down - 1 }
+  rank = only else return [Block { first: Place { x: 0, y: 0 }, last }]
 
   var found = List<Block>()
   if from.has_rank(rank) {
-    own = (rank % from.across, rank / from.across)
-    found.push(Block.around(from, indexes(own, own)))
+    own = Place { x: rank % from.across, y: rank / from.across }
+    found.push(Block { first: own, last: own })
   }
 
-  if to.has_rank(rank) { found.push(Block.around(from, senders_to(rank))) }
+  if to.has_rank(rank) { found.push(senders_to(rank)) }
   found
 }
 
-fn indexes(first: (Int, Int), last: (Int, Int)) -> Rect {
-  Rect {
-    columns: Span { start: first.0, end: last.0 + 1 },
-    rows: Span { start: first.1, end: last.1 + 1 },
+// Each patch of a block once, and its neighbors too, since one of them could claim the same cells.
+fn for_each_around(from: Layout, block: Block, visit: fn(Int, Int)) {
+  runs = Span { start: block.first.x - 1, end: block.last.x + 2 }.on_ring(from.across)
+  for y in max(block.first.y - 1, 0)..min(block.last.y + 2, from.down) {
+    for run in runs {
+      for x in run.start..run.end { visit(x, y) }
+    }
   }
 }
 
-// Where a cell's old owner is in an endless row of patches, and which row that is.
-fn look_up(from: Layout, column: Int, row: Int) -> (Int, Int) {
+fn look_up(from: Layout, column: Int, row: Int) -> Place {
   require 0 <= row < from.rows
+  proved require -2 * max_count <= column <= 2 * max_count
 
   on_grid = column.floor_mod(from.columns)
   rank = Old {}.owners(from, Span { start: on_grid, end: on_grid + 1 }, row)[0]
   if not from.has_rank(rank) { panic("the C module's lookup names a rank") }
-  (rank % from.across + column.floor_div(from.columns) * from.across, rank / from.across)
+  Place {
+    x: rank % from.across + column.floor_div(from.columns) * from.across,
+    y: rank / from.across,
+  }
 }
 
-fn old_senders(from: Layout, to: Layout, receiver: Int) -> Rect {
+fn senders_by_lookup(from: Layout, to: Layout, receiver: Int) -> Block {
   require from.rows == to.rows, to.has_rank(receiver)
 
   Rect { columns, rows } = split.patch(to, receiver).grown(to.border)
-  indexes(
-    look_up(from, columns.start, max(rows.start, 0)),
-    look_up(from, columns.end - 1, min(rows.end, to.rows) - 1),
-  )
+  Block {
+    first: look_up(from, columns.start, max(rows.start, 0)),
+    last: look_up(from, columns.end - 1, min(rows.end, to.rows) - 1),
+  }
+}
+
+fn senders_by_cuts(move: Move, receiver: Int) -> Block {
+  require move.to.has_rank(receiver)
+
+  Rect { columns, rows } = move.senders_to(receiver)
+  Block {
+    first: Place { x: columns.start, y: rows.start },
+    last: Place { x: columns.end - 1, y: rows.end - 1 },
+  }
 }
 
 // Pins both edges of each of these patches.
-fn read_cuts(axis: Axis, patches: [Int], start_of: fn(Int) -> Int) -> Cuts {
-  var edges = patches.flat_map(index => [index, index + 1])
+fn read_cuts(axis: Axis, patches: Set<Width>, start_of: fn(Int) -> Int) -> Cuts {
+  claim result.cells == axis.cells and result.patches == axis.patches
+
+  var edges = patches.keys().flat_map(index => [Int(index), index + 1])
   edges.sort()
   edges.dedup()
 
@@ -82,22 +96,21 @@ fn read_cuts(axis: Axis, patches: [Int], start_of: fn(Int) -> Int) -> Cuts {
   Cuts.pinned(axis, pins) else unusable()
 }
 
-fn confirm(from: Layout, move: Move, block: Block) {
-  for y in block.down {
-    for x in block.across {
-      rank = y * from.across + x
-      if Old {}.patch(from, rank) != move.source(rank) { unusable() }
-    }
-  }
-}
-
 // With `only`, the answer is good for just that rank's pieces.
 pub fn read(from: Layout, to: Layout, only: Int?) -> Move {
   require from.columns == to.columns, from.rows == to.rows
 
-  wanted = blocks(from, to, only, rank => old_senders(from, to, rank))
-  across = wanted.flat_map(block => block.across)
-  down = wanted.flat_map(block => block.down)
+  claim result.to == to
+  claim result.longitude.patches == from.across and result.latitude.patches == from.down
+
+  var across = Set<Width>(), down = Set<Width>()
+  for block in blocks(from, to, only, rank => senders_by_lookup(from, to, rank)) {
+    for_each_around(from, block, (x, y) => {
+      across.add(x)
+      down.add(y)
+    })
+  }
+
   move = Move {
     longitude: read_cuts(split.longitude(from), across, x => Old {}.patch(from, x).columns.start),
     latitude: read_cuts(
@@ -109,6 +122,12 @@ pub fn read(from: Layout, to: Layout, only: Int?) -> Move {
   }
 
   // The lookup only said where to read. The pieces come from the patches that the Cuts name.
-  for block in blocks(from, to, only, rank => move.senders_to(rank)) { confirm(from, move, block) }
+  for block in blocks(from, to, only, rank => senders_by_cuts(move, rank)) {
+    for_each_around(from, block, (x, y) => {
+      rank = y * from.across + x
+      if Old {}.patch(from, rank) != move.source(rank) { unusable() }
+    })
+  }
+
   move
 }

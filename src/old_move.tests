@@ -51,7 +51,9 @@ Planted is Legacy {
   fn patch(self, _layout: Layout, rank: Int) -> Rect { @patches[rank] }
 
   fn owners(self, _layout: Layout, columns: Span, row: Int) -> List<Int> {
-    numbers(columns).map(column => @patches.find_where(patch => patch.has(column, row)) else -1)
+    List.filled_by(columns.size(), at => {
+      @patches.find_where(patch => patch.has(columns.start + at, row)) else -1
+    })
   }
 
   fn sends(self, _layout: Layout, _rank: Int) -> List<Transfer> { [] }

@@ -10,11 +10,14 @@ pub type Form = totals | list | table
 const header = "sender,receiver,laps,column,row,width,height,from_column,from_row,to_column,to_row"
 
 fn list_line(move: Move, piece: Transfer) -> Text {
+  proved require piece.is_in_range()
+
   "rank {piece.from} to rank {piece.to}: {inspect.contents(move.to, piece)}"
 }
 
 fn table_line(move: Move, piece: Transfer) -> Text {
   require move.has_sender(piece.from), move.to.has_rank(piece.to)
+  proved require piece.is_in_range()
 
   cells = piece.cells
   placed = piece.destination(move.to)

@@ -14,6 +14,8 @@ data Totals {
 }
 
 fn Totals.add(edit self, piece: Transfer) {
+  proved require piece.is_in_range()
+
   cells = piece.cells.area()
   @pieces += 1
   @cells += cells

@@ -1,0 +1,98 @@
+// Why a move's loops come to each piece once, and in order.
+part of move
+
+// Where a sender is in an endless row of patches, and which row that is.
+spec fn Move.x(self, from: Int, laps: Int) -> Int {
+  from % @longitude.patches + laps * @longitude.patches
+}
+
+spec fn Move.y(self, from: Int) -> Int { from / @longitude.patches }
+
+spec fn Move.comes_from_before(self, piece: Transfer, x: Int, y: Int) -> Bool {
+  @y(piece.from) < y or (@y(piece.from) == y and @x(piece.from, piece.laps) < x)
+}
+
+// Whether some of `from`'s cells, moved east by `laps`, are in the patch or the border of `to`.
+spec fn Move.is_in_reach(self, from: Int, to: Int, laps: Int) -> Bool {
+  if not @has_sender(from) or not @to.has_rank(to) { return false }
+
+  source = @source(from)
+  target = split.patch(@to, to)
+  source.columns.start + laps * @to.columns < target.columns.end + @to.border
+    and target.columns.start - @to.border < source.columns.end + laps * @to.columns
+    and source.rows.start < target.rows.end + @to.border
+    and target.rows.start - @to.border < source.rows.end
+}
+
+proof fn Move.lies_at_its_indexes(self, from: Int, laps: Int) {
+  require @has_sender(from)
+
+  spec cells = @source(from)
+
+  claim cells.columns.start + laps * @to.columns == @longitude.boundary(@x(from, laps))
+  claim cells.columns.end + laps * @to.columns == @longitude.boundary(@x(from, laps) + 1)
+  claim cells.rows.start == @latitude.boundary(@y(from))
+  claim cells.rows.end == @latitude.boundary(@y(from) + 1)
+  claim 0 <= @y(from) < @latitude.patches
+
+  @longitude.repeats_each_lap(from % @longitude.patches, laps)
+  @longitude.repeats_each_lap(from % @longitude.patches + 1, laps)
+}
+
+proof fn Move.is_the_only_sender_at(self, x: Int, y: Int, sender: Int, laps: Int) {
+  require 0 <= y < @latitude.patches
+  require sender == y * @longitude.patches + x.floor_mod(@longitude.patches)
+  require laps == x.floor_div(@longitude.patches)
+
+  claim 0 <= sender < @sender_count() and @x(sender, laps) == x and @y(sender) == y
+  claim every piece: Transfer {
+    if @has_sender(piece.from) and @x(piece.from, piece.laps) == x and @y(piece.from) == y {
+      piece.from == sender and piece.laps == laps
+    }
+  }
+}
+
+proof fn Move.senders_give_the_order(self, a: Transfer, b: Transfer) {
+  require @is_due(a), @is_due(b), a.to == b.to
+  require @comes_from_before(a, @x(b.from, b.laps), @y(b.from))
+
+  claim @precedes(a, b)
+
+  @lies_at_its_indexes(a.from, a.laps)
+  @lies_at_its_indexes(b.from, b.laps)
+  @latitude.rises(@y(a.from) + 1, @y(b.from))
+  @longitude.rises(@x(a.from, a.laps) + 1, @x(b.from, b.laps))
+}
+
+spec fn Move.goes_before(self, piece: Transfer, x: Int, y: Int) -> Bool {
+  piece.to / @to.across < y or (piece.to / @to.across == y and piece.to % @to.across < x)
+}
+
+proof fn receiver_lies_at_its_indexes(to: Layout, rank: Int, laps: Int) {
+  require to.has_rank(rank)
+
+  spec cells = split.patch(to, rank)
+  spec x = rank % to.across - laps * to.across
+
+  claim cells.columns.start - laps * to.columns == split.longitude(to).boundary(x)
+  claim cells.columns.end - laps * to.columns == split.longitude(to).boundary(x + 1)
+  claim cells.rows.start == split.latitude(to).boundary(rank / to.across)
+  claim cells.rows.end == split.latitude(to).boundary(rank / to.across + 1)
+  claim 0 <= rank / to.across < to.down
+
+  split.longitude(to).repeats_each_lap(rank % to.across, -laps)
+  split.longitude(to).repeats_each_lap(rank % to.across + 1, -laps)
+}
+
+proof fn Move.is_the_only_receiver_at(self, x: Int, y: Int, receiver: Int) {
+  require 0 <= x < @to.across, 0 <= y < @to.down, receiver == y * @to.across + x
+
+  claim 0 <= receiver < @to.patch_count()
+  claim receiver % @to.across == x and receiver / @to.across == y
+  claim every piece: Transfer {
+    if piece.to >= 0 {
+      @goes_before(piece, x, y) == (piece.to < receiver)
+        and @goes_before(piece, x + 1, y) == (piece.to <= receiver)
+    }
+  }
+}
