@@ -40,6 +40,13 @@ pub proof fn Cuts.repeats_each_lap(self, index: Int, laps: Int) {
   prove (index + laps * @patches).floor_mod(@patches) == index.floor_mod(@patches)
 }
 
+pub proof fn Cuts.spans_the_grid(self) {
+  claim @boundary(0) == 0 and @boundary(@patches) == @cells
+
+  @lies_between_pins(0, 0)
+  @repeats_each_lap(0, 1)
+}
+
 pub proof fn Cuts.rises(self, low: Int, high: Int) {
   decreases high - low
 

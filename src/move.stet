@@ -3,11 +3,12 @@
 // They're visited one at a time, and never listed, since even one rank can have billions.
 part proofs/move
 
+import ./borders
 import ./cuts { Cuts }
 import ./geometry { Rect, Span }
 import ./layout { Count, Layout, max_count }
 import ./split
-import ./transfer { Transfer }
+import ./transfer { Transfer, fills }
 
 // The data is cut by `longitude` and `latitude`, and is wanted in the patches and borders of `to`.
 pub data Move { longitude: Cuts, latitude: Cuts, to: Layout }
@@ -19,7 +20,15 @@ pub data Move { longitude: Cuts, latitude: Cuts, to: Layout }
 pub fn Move.new(from: Layout, to: Layout) -> Move {
   require from.columns == to.columns, from.rows == to.rows
 
+  claim result.to == to and result.starts_from(from)
+
   Move { longitude: Cuts(split.longitude(from)), latitude: Cuts(split.latitude(from)), to }
+}
+
+// Whether each rank starts with the patch that the new formulas give it in this layout.
+pub spec fn Move.starts_from(self, from: Layout) -> Bool {
+  @sender_count() == from.patch_count()
+    and every rank in 0..from.patch_count() { @source(rank) == split.patch(from, rank) }
 }
 
 pub fn Move.sender_count(self) -> Count { @longitude.patches * @latitude.patches }
@@ -289,5 +298,73 @@ pub fn Move.for_each(self, only: Int?, visit: fn(Transfer)) {
   if @to.has_rank(rank) { @for_each_received(rank, visit) }
   if @has_sender(rank) {
     @for_each_sent(rank, Span { start: rank + 1, end: max_count }, visit)
+  }
+}
+
+// Whether a position is in a rank's new patch or its border. The column may be off the grid.
+spec fn Move.is_wanted(self, rank: Int, column: Int, row: Int) -> Bool {
+  own = split.patch(@to, rank)
+  0 <= row < @to.rows
+    and own.columns.start - @to.border <= column < own.columns.end + @to.border
+    and own.rows.start - @to.border <= row < own.rows.end + @to.border
+}
+
+// **Whole patches.** Each position in a new patch and its border is filled by exactly one piece,
+// which brings the right cell from the one rank that had it. No piece writes anywhere else.
+pub proof fn Move.fills_each_position_once(self, rank: Int, column: Int, row: Int) {
+  require @to.has_rank(rank)
+  require Int.min_value() <= column <= Int.max_value(), Int.min_value() <= row <= Int.max_value()
+
+  claim @is_wanted(rank, column, row) == any piece: Transfer { @writes(piece, rank, column, row) }
+  claim every a: Transfer, b: Transfer {
+    if @writes(a, rank, column, row) and @writes(b, rank, column, row) { a == b }
+  }
+
+  claim every piece: Transfer {
+    if @writes(piece, rank, column, row) {
+      piece.laps == column.floor_div(@to.columns) and every sender in 0..@sender_count() {
+        @source(sender).has(column.floor_mod(@to.columns), row) == (sender == piece.from)
+      }
+    }
+  }
+
+  prove every piece: Transfer {
+    if @writes(piece, rank, column, row) {
+      piece.laps == column.floor_div(@to.columns)
+        and @source(piece.from).has(column.floor_mod(@to.columns), row)
+        and @is_wanted(rank, column, row)
+    }
+  }
+
+  if @is_wanted(rank, column, row) {
+    spec sender = @holder(column.floor_mod(@to.columns), row)
+    @has_one_holder(column.floor_mod(@to.columns), row)
+    spec piece = @piece(sender, rank, column.floor_div(@to.columns))
+    prove @is_in_reach(sender, rank, piece.laps)
+    prove @writes(piece, rank, column, row)
+  }
+}
+
+spec fn Move.writes(self, piece: Transfer, rank: Int, column: Int, row: Int) -> Bool {
+  @is_due(piece) and piece.to == rank and fills(@to, piece, column, row)
+}
+
+// **No tags.** Both ranks are told of a piece between them, or neither is. And since each rank's
+// pieces come in the order of `precedes`, two of them can't come one way round and also the other.
+pub proof fn Move.needs_no_tags(self, a: Transfer, b: Transfer) {
+  claim @is_listed(a, a.from) == @is_listed(a, a.to)
+  claim not (@precedes(a, b) and @precedes(b, a))
+}
+
+// **Same patches.** If the patches don't change, the pieces are each patch itself and the messages
+// of its border.
+pub proof fn Move.in_place_is_a_border_exchange(self, rank: Int) {
+  require @starts_from(@to), @to.has_rank(rank)
+
+  spec own = Transfer { from: rank, to: rank, cells: split.patch(@to, rank), laps: 0 }
+
+  claim every piece: Transfer {
+    (@is_due(piece) and piece.to == rank)
+      == (piece == own or borders.receives(@to, rank).has(piece))
   }
 }

@@ -96,3 +96,48 @@ proof fn Move.is_the_only_receiver_at(self, x: Int, y: Int, receiver: Int) {
     }
   }
 }
+
+// The rank that has a cell before the move.
+spec fn Move.holder(self, column: Int, row: Int) -> Int {
+  if not (0 <= column < @to.columns and 0 <= row < @to.rows) { return 0 }
+
+  x = @longitude.owners(Span { start: column, end: column + 1 }).start
+  y = @latitude.owners(Span { start: row, end: row + 1 }).start
+  y * @longitude.patches + x
+}
+
+proof fn Move.has_one_holder(self, column: Int, row: Int) {
+  require 0 <= column < @to.columns, 0 <= row < @to.rows
+
+  claim 0 <= @holder(column, row) < @sender_count()
+  claim every sender in 0..@sender_count() {
+    @source(sender).has(column, row) == (sender == @holder(column, row))
+  }
+
+  spec x = @longitude.owners(Span { start: column, end: column + 1 }).start
+  spec y = @latitude.owners(Span { start: row, end: row + 1 }).start
+  is_the_only_index(@longitude, column, x)
+  is_the_only_index(@latitude, row, y)
+  @is_the_only_sender_at(x, y, @holder(column, row), 0)
+  prove every sender in 0..@sender_count() {
+    @source(sender).has(column, row) == (@x(sender, 0) == x and @y(sender) == y)
+  } by {
+    @lies_at_its_indexes(sender, 0)
+  }
+}
+
+proof fn is_the_only_index(cuts: Cuts, position: Int, index: Int) {
+  require 0 <= position < cuts.cells, cuts.boundary(index) <= position < cuts.boundary(index + 1)
+
+  claim 0 <= index < cuts.patches
+  claim every other in 0..cuts.patches {
+    (cuts.boundary(other) <= position < cuts.boundary(other + 1)) == (other == index)
+  } by {
+    cuts.rises(other + 1, index)
+    cuts.rises(index + 1, other)
+  }
+
+  cuts.spans_the_grid()
+  cuts.rises(index + 1, 0)
+  cuts.rises(cuts.patches, index)
+}
