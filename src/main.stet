@@ -134,6 +134,17 @@ fn run_sweep(options: Sweep) -> Summary {
 fn run_move(from: Layout, to: Layout, options: MoveOptions) {
   proved require from.columns == to.columns, from.rows == to.rows
 
+  // It's refused exactly when the rank is in neither layout, and then nothing is printed.
+  claim succeeds
+    == (options.rank is none
+      or (options.rank is some(rank) and (from.has_rank(rank) or to.has_rank(rank))))
+  claim plan.print.calls.size == Int(succeeds)
+
+  // Without --old, the data starts in the proved patches.
+  claim before plan.print(move, only, _) {
+    move.to == to and only == options.rank and (options.uses_old or move.starts_from(from))
+  }
+
   ranks = max(from.patch_count(), to.patch_count())
   if options.rank is some(rank) and not (0 <= rank < ranks) {
     fail BadArgument { message: "the rank must be from 0 to {ranks - 1}" }
@@ -165,6 +176,13 @@ fn run(command: Command) -> u8 {
     (command is :compare(grid, patches, options)
         and is_as_typed(layout, grid, patches, options.border))
       or (command is :sweep(sizes) and sizes.has(layout))
+  }
+
+  claim before run_move(from, to, options) {
+    command is :move(grid, typed_from, typed_to, typed_options)
+      and is_as_typed(from, grid, typed_from, 0)
+      and is_as_typed(to, grid, typed_to, options.border)
+      and options == typed_options
   }
 
   // No command succeeds without doing its work.

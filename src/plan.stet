@@ -30,6 +30,9 @@ fn table_line(move: Move, piece: Transfer) -> Text {
 }
 
 pub fn print(move: Move, only: Int?, form: Form) {
+  // Its lines and its totals come from the proved pieces of this move, or of this rank.
+  claim before Move.for_each(visited, kept, _) { visited == move and kept == only }
+
   match form {
     :totals => Console.print(traffic.describe(move, only))
     :list => {
