@@ -35,17 +35,9 @@ pub spec fn Cuts.boundary(self, index: Int) -> Int {
 
 pub proof fn Cuts.repeats_each_lap(self, index: Int, laps: Int) {
   claim @boundary(index + laps * @patches) == @boundary(index) + laps * @cells
-
-  prove (index + laps * @patches).floor_div(@patches) == index.floor_div(@patches) + laps
-  prove (index + laps * @patches).floor_mod(@patches) == index.floor_mod(@patches)
 }
 
-pub proof fn Cuts.spans_the_grid(self) {
-  claim @boundary(0) == 0 and @boundary(@patches) == @cells
-
-  @lies_between_pins(0, 0)
-  @repeats_each_lap(0, 1)
-}
+pub proof fn Cuts.spans_the_grid(self) { claim @boundary(0) == 0 and @boundary(@patches) == @cells }
 
 pub proof fn Cuts.rises(self, low: Int, high: Int) {
   decreases high - low
@@ -79,8 +71,6 @@ pub fn Cuts.pinned(axis: Axis, inner: [Pin]) -> Cuts? {
   pins.extend(inner)
   pins.push(last_pin(axis))
   for at in 1..pins.size {
-    invariant are_spaced(pins[..at])
-
     if not has_room(pins[at - 1], pins[at]) { return none }
   }
 
@@ -137,7 +127,6 @@ pub fn Cuts.owners(self, positions: Span) -> Span {
   }
 
   (first, last) = (@owner(positions.start), @owner(positions.end - 1))
-  proof @rises(last + 1, first)
   prove every index: Int {
     (first <= index) == (positions.start < @boundary(index + 1))
       and (index <= last) == (@boundary(index) < positions.end)

@@ -142,6 +142,7 @@ pub fn Move.for_each_received(self, receiver: Int, visit: fn(Transfer)) {
   Rect { columns: across, rows: down } = @senders_to(receiver)
   for y in down.start..down.end {
     for x in across.start..across.end {
+      // It has visited the pieces from the senders that come before (x, y).
       invariant every piece: Transfer {
         was_visited(piece)
           == (@is_due(piece) and piece.to == receiver and @comes_from_before(piece, x, y))
@@ -214,6 +215,8 @@ pub fn Move.for_each_sent(self, sender: Int, receivers: Span, visit: fn(Transfer
 
   Rect { columns: across, rows: down } = @receivers_from(sender)
   runs = across.on_ring(@to.across)
+
+  // The loops come to every receiver.
   prove every piece: Transfer {
     if @is_sent(piece, sender, receivers) {
       down.has(piece.to / @to.across)
@@ -226,6 +229,7 @@ pub fn Move.for_each_sent(self, sender: Int, receivers: Span, visit: fn(Transfer
   }
 
   for y in down.start..down.end {
+    // It has visited the pieces for the rows of receivers above this one.
     invariant every piece: Transfer {
       was_visited(piece) == (@is_sent(piece, sender, receivers) and piece.to / @to.across < y)
     }

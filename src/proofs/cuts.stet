@@ -21,16 +21,7 @@ proof fn Cuts.lies_between_pins(self, at: Int, index: Int) {
 
   claim @boundary(index) == @pins[at].position + @stretch(at).boundary(index - @pins[at].index)
 
-  if index == @patches {
-    prove at + 2 == @pins.size
-    prove @pin_before(0) == 0
-    prove @start(0) == 0
-    prove @boundary(index) == @cells
-  } else {
-    prove 0 <= index < @patches
-    prove @boundary(index) == @start(index)
-    prove @pin_before(index) == if index == @pins[at + 1].index { at + 1 } else { at }
-  }
+  if index == @patches { prove @start(0) == 0 } else { prove @boundary(index) == @start(index) }
 }
 
 proof fn Cuts.has_cells(self, index: Int) {
@@ -39,7 +30,5 @@ proof fn Cuts.has_cells(self, index: Int) {
   spec on_grid = index.floor_mod(@patches)
   @lies_between_pins(@pin_before(on_grid), on_grid)
   @lies_between_pins(@pin_before(on_grid), on_grid + 1)
-  prove @boundary(on_grid) < @boundary(on_grid + 1)
-  @repeats_each_lap(on_grid, index.floor_div(@patches))
   @repeats_each_lap(on_grid + 1, index.floor_div(@patches))
 }
