@@ -2,7 +2,7 @@
 
 A weather model cuts the globe into rectangular patches, one for each processor, and each patch needs a border of its neighbors' cells. The facility's C module, in legacy/, gives all leftover rows to the last patch, and assumes that a border touches only adjacent patches.
 
-gridsplit has new formulas for the split, the owner lookup and the border lists. They spread the leftovers, reach past thin patches and wrap around in longitude. It runs them beside the C module, and reports uneven loads and missing border cells.
+gridsplit has new formulas for the split, the owner lookup and the border lists. They spread the leftovers, reach past thin patches and wrap around in longitude. It runs them beside the C module, and reports uneven loads and missing border cells. It also says who sends what, to move a model's data from one set of patches to another.
 
 ## Running it
 Build it with `stet build -o tmp/gridsplit`, which needs a C compiler. Keep the folder gridsplit.foreign beside the program.
@@ -30,6 +30,9 @@ A layout is a grid (columns x rows), its patches (across x down) and a border's 
 | Find the owner of column -1, row 90 | `tmp/gridsplit owner 360x181 8x64 -1 90` |
 | List what rank 16 sends and receives | `tmp/gridsplit borders 360x181 8x64 16 --border 3` |
 | See what the C module left out of that | `tmp/gridsplit borders 360x181 8x64 16 --border 3 --old` |
+| Total what it takes to move data from the old split to the new | `tmp/gridsplit move 360x181 8x64 8x64 --old` |
+| List the pieces of a move to more processors | `tmp/gridsplit move 360x181 8x12 8x64 --list` |
+| Give rank 16 its own pieces, as a table to load | `tmp/gridsplit move 360x181 8x12 8x64 --rank 16 --table` |
 
 Columns, rows and ranks count from 0, ranks go row by row, and `4:7` includes both ends. Loads are *uneven* if patches differ by more than one row or column, and a percentage is the heaviest patch's excess over an even share. A *stray* cell arrives twice, outside the border, or not from its owner.
 
@@ -40,6 +43,26 @@ Sizes, widths and the number of patches can be up to a billion, to fit the C mod
 - It holds every patch, and each message until it has reached both of that message's ranks. That grows quickly with the border: `compare 360x181 64x64 --border 360` takes 1.4 GB.
 - Each lap of a border around the globe has its own messages, so even `compare 1x1 1x1 --border 1000000000` runs out of memory.
 - A sweep visits the layouts that it skips too, at about 8 million a second, so end a range near the grid's size.
+- A move's time follows its pieces, and it holds none of them. Moving 43200x21601 from 512x512 to 500x400, which is about a million pieces, takes 0.3 seconds, or 1 with `--old`. One rank's pieces don't wait for the others'. With `--old`, it holds the old boundaries that it needs.
+
+## Moving data
+`move GRID FROM TO` starts with the data in the FROM patches, cut by the new formulas, or by the C module with `--old`. It ends with the data in the TO patches, always cut by the new formulas, and their borders filled.
+
+    $ tmp/gridsplit move 6x4 2x1 3x2
+    Pieces: 12, traveling: 10
+    Cells: 72, traveling: 57
+    Most cells sent: 30, by rank 1
+    Most cells received: 12, by rank 2
+
+A *piece* is the whole rectangle that one FROM patch gives to one TO patch and its border, on one lap. It *travels* if its sender and receiver are different ranks. `--list` prints every piece before the totals, and `--rank R` keeps only those that R sends or receives. `--table` prints only a header and a line of integers for each piece:
+
+| Fields | Meaning |
+|-|-|
+| `sender,receiver` | The two ranks |
+| `laps` | It's placed this many times the grid's width further east, which can be negative |
+| `column,row,width,height` | Its first cell on the grid, and its size |
+| `from_column,from_row` | That cell's offset from the first cell of the sender's FROM patch |
+| `to_column,to_row` | Its offset, as placed, from the first cell of the receiver's TO patch, which can be negative in the border |
 
 ## What's proved
 **The new formulas,** on every layout:
@@ -60,16 +83,26 @@ These start from the formulas' answers. The few lines that fetch those are only 
 
 **A sweep** compares each layout that it comes to, unless the other commands would refuse it, and counts it once under each fault that it has. Of those with uneven loads, none has a greater load than the one that's picked as the worst, and none before that one has as great a load. Loads are compared exactly. The same goes for missing border cells. It compares only sizes from its lists, but reading those lists, and taking every combination once and in order, are only tested.
 
+**A move,** from the new formulas' patches:
+- Every TO patch and its border get each of their cells exactly once, from the rank that had it, and nothing is written elsewhere.
+- Every piece is found once, in order of receiver, first row and first placed column. With `--rank`, just that rank's pieces are found, in the same order. So any two ranks get the same pieces between them, in the same order.
+- With FROM equal to TO, the pieces are each patch itself and exactly the messages of `borders`.
+- A rank is refused exactly when it's in neither layout.
+
+The first two hold with `--old` too, for the boundaries that were read. That those are the C module's is checked at run time. Turning the pieces into the list, the table and the totals is only tested, and so is that nothing travels on an even grid with `--old --border 0`.
+
 **The command line.** `360x181` is read as those two numbers, and each command works on the layout, cell or rank that it was given. A grid and its patches are refused exactly when a patch would be empty, or there would be more than a billion. Sorting the words into operands and options is left to Stet's library, and only tested.
 
 **`split` and `owner`** print the proved answers: every rank's new patch, in order, and the cell's new owner.
 
 **`borders`** prints both of the proved lists, unless you give `--old`. Its send and receive lines are proved to the byte, and "placed at" gives exactly the columns that a message fills in the proof of whole borders.
 
-**Overflow.** No sum, product or index in the program's Stet code can go out of range, in the border lists or in a comparison's totals. The exceptions count cells or layouts one at a time, and are checked at run time. Nothing is proved about memory or time.
+**Overflow.** No sum, product or index in the program's Stet code can go out of range, in the border lists, a move's pieces or a comparison's totals. The exceptions count cells or layouts one at a time, or add up a move's totals in 128 bits, and are checked at run time. Nothing is proved about memory or time.
 
 ## What's checked at run time
 Nothing is proved about the C module. Each of its answers is checked to be small enough to compute with, and to have one owner for each cell that was asked about.
 
+Before `move --old` prints anything, it checks that the module's patches line up in rows and columns, and hold each cell exactly once. If they don't, it stops with 101. With `--rank` it checks only that rank's patch, those that it receives from, and their neighbors.
+
 ## What's only tested
-Besides what's named above: the text of the reports, including percentages and the sweep's worst layouts, a sweep's counts of skipped and evenly dividing layouts, and all else that `split`, `owner` and `borders` print, such as areas and the old answers. The tests run the real C code, set the checks against counts of single cells, and plant wrong patches, owners and lists for the checks to find and the reports to show.
+Besides what's named above: the text of the reports, including percentages and the sweep's worst layouts, a sweep's counts of skipped and evenly dividing layouts, and all else that `split`, `owner` and `borders` print, such as areas and the old answers. The tests run the real C code, set the checks against counts of single cells, and plant wrong patches, owners and lists for the checks to find and the reports to show. They set a move's pieces and totals against a model that follows one cell at a time, and carry out its table as a weather model would.
