@@ -37,6 +37,7 @@ data Compare {
 data MoveOptions {
   border: Width = 1,  // the width of the TO patches' borders, in cells
   uses_old: Bool,     // the C module cut the FROM patches
+  in_place: Bool,     // leave out the pieces that a rank already has in place
   list: Bool,         // print every piece before the totals
   table: Bool,        // print only the pieces, as CSV
   rank: Int?,         // keep only the pieces that this rank sends or receives
@@ -150,7 +151,8 @@ fn run_move(from: Layout, to: Layout, options: MoveOptions) {
     fail BadArgument { message: "the rank must be from 0 to {ranks - 1}" }
   }
 
-  move = if options.uses_old { old_move.read(from, to, options.rank) } else { Move(from, to) }
+  var move = if options.uses_old { old_move.read(from, to, options.rank) } else { Move(from, to) }
+  move.is_in_place = options.in_place
   plan.print(move, options.rank, options.form())
 }
 

@@ -326,6 +326,8 @@ test "a layout or a cell that can't exist is refused" with scenarios {
     ("move 12x7 5x2 3x2 --rank 10", "the rank must be from 0 to 9"),
     ("move 12x7 3x2 5x2 --rank 10 --table", "the rank must be from 0 to 9"),
     ("move 12x7 5x2 3x2 --rank -1 --list", "the rank must be from 0 to 9"),
+    ("move 12x7 5x2 3x2 --rank 10 --in-place", "the rank must be from 0 to 9"),
+    ("move 4x11 1x1 1x1 --in-place --list --table", "--list and --table can't both be given"),
     ("sweep --rows 0:3", "--rows: must be at least 1"),
     ("sweep --rows 3:1", "rising ranges"),
     ("sweep --rows 1", "every layout has too many patches"),
@@ -554,11 +556,160 @@ test "move --rank reads only a few of a billion patches" with scenarios {
   )
 }
 
+test "move --in-place lists the pieces that are left, as they were" with scenarios {
+  expect_output(
+    "move 6x4 2x1 3x2 --in-place --list",
+    """
+      rank 1 to rank 0: columns 5, rows 0:2, placed at columns -1
+      rank 0 to rank 1: columns 1:2, rows 0:2
+      rank 1 to rank 2: columns 3:5, rows 0:2
+      rank 0 to rank 2: columns 0, rows 0:2, placed at columns 6
+      rank 1 to rank 3: columns 5, rows 1:3, placed at columns -1
+      rank 0 to rank 3: columns 0:2, rows 1:3
+      rank 0 to rank 4: columns 1:2, rows 1:3
+      rank 1 to rank 4: columns 3:4, rows 1:3
+      rank 1 to rank 5: columns 3:5, rows 1:3
+      rank 0 to rank 5: columns 0, rows 1:3, placed at columns 6
+      Pieces: 10, traveling: 10
+      Cells: 57, traveling: 57
+      Most cells sent: 30, by rank 1
+      Most cells received: 12, by rank 2
+      """,
+  )
+}
+
+test "move --in-place makes a move to the same patches a border exchange" with scenarios {
+  expect_output(
+    "move 1440x721 24x30 24x30 --border 3 --in-place",
+    """
+      Pieces: 5,616, traveling: 5,616
+      Cells: 379,440, traveling: 379,440
+      Most cells sent: 540, by rank 24
+      Most cells received: 540, by rank 24
+      """,
+  )
+}
+
+test "move --in-place keeps the offsets in a rank's table" with scenarios {
+  expect_output(
+    "move 12x6 3x2 3x2 --in-place --rank 3 --table",
+    """
+      sender,receiver,laps,column,row,width,height,from_column,from_row,to_column,to_row
+      3,0,0,0,3,4,1,0,0,0,3
+      3,1,0,3,3,1,1,3,0,-1,3
+      3,2,1,0,3,1,1,0,0,4,3
+      2,3,-1,11,2,1,1,3,2,-1,-1
+      0,3,0,0,2,4,1,0,2,0,-1
+      1,3,0,4,2,1,1,0,2,4,-1
+      5,3,-1,11,3,1,3,3,0,-1,0
+      4,3,0,4,3,1,3,0,0,4,0
+      3,4,0,3,3,1,3,3,0,-1,0
+      3,5,1,0,3,1,3,0,0,4,0
+      """,
+  )
+}
+
+test "move --in-place works from the C module's patches" with scenarios {
+  expect_output(
+    "move 4x11 1x4 1x4 --old --border 0 --in-place --list",
+    """
+      rank 2 to rank 1: columns 0:3, rows 4
+      rank 3 to rank 2: columns 0:3, rows 6:7
+      Pieces: 2, traveling: 2
+      Cells: 12, traveling: 12
+      Most cells sent: 8, by rank 3
+      Most cells received: 8, by rank 2
+      """,
+  )
+}
+
+test "move --in-place has totals of 0 if no piece is left" with scenarios {
+  expect_output(
+    "move 12x6 3x2 3x2 --old --border 0 --in-place",
+    """
+      Pieces: 0, traveling: 0
+      Cells: 0, traveling: 0
+      """,
+  )
+}
+
+test "move --in-place prints only the table's header if no piece is left" with scenarios {
+  expect_output(
+    "move 12x6 3x2 3x2 --old --border 0 --in-place --table",
+    """
+      sender,receiver,laps,column,row,width,height,from_column,from_row,to_column,to_row
+      """,
+  )
+}
+
+test "move --in-place works for one rank of the C module's patches" with scenarios {
+  expect_output(
+    "move 12x7 4x2 3x2 --old --in-place --rank 1 --list",
+    """
+      rank 1 to rank 0: columns 3:4, rows 0:2
+      rank 2 to rank 1: columns 6:8, rows 0:2
+      rank 5 to rank 1: columns 3:5, rows 3
+      rank 6 to rank 1: columns 6:8, rows 3
+      rank 1 to rank 3: columns 3:4, rows 2
+      rank 1 to rank 4: columns 3:5, rows 2
+      Pieces: 6, traveling: 6
+      Cells: 26, traveling: 26
+      """,
+  )
+}
+
+test "move --in-place finds one rank's pieces among a billion patches" with scenarios {
+  expect_output(
+    "move 1000000000x1000000000 40000x25000 40000x25000 --border 2 --in-place --rank 500020000",
+    """
+      Pieces: 16, traveling: 16
+      Cells: 520,032, traveling: 520,032
+      """,
+  )
+}
+
+// Nothing else would fill columns -1 and 6 of a rank's own rows.
+test "move --in-place keeps what a rank gives to its own border around the globe" with scenarios {
+  expect_output(
+    "move 6x4 1x2 1x2 --in-place --list",
+    """
+      rank 0 to rank 0: columns 5, rows 0:1, placed at columns -1
+      rank 0 to rank 0: columns 0, rows 0:1, placed at columns 6
+      rank 1 to rank 0: columns 5, rows 2, placed at columns -1
+      rank 1 to rank 0: columns 0:5, rows 2
+      rank 1 to rank 0: columns 0, rows 2, placed at columns 6
+      rank 0 to rank 1: columns 5, rows 1, placed at columns -1
+      rank 0 to rank 1: columns 0:5, rows 1
+      rank 0 to rank 1: columns 0, rows 1, placed at columns 6
+      rank 1 to rank 1: columns 5, rows 2:3, placed at columns -1
+      rank 1 to rank 1: columns 0, rows 2:3, placed at columns 6
+      Pieces: 10, traveling: 6
+      Cells: 24, traveling: 16
+      Most cells sent: 8, by rank 0
+      Most cells received: 8, by rank 0
+      """,
+  )
+}
+
+test "only move takes --in-place, and it has no value" with scenarios {
+  arguments = each(
+    "split 6x4 2x1 --in-place",
+    "owner 6x4 2x1 0 0 --in-place",
+    "borders 6x4 2x1 0 --in-place",
+    "compare 6x4 2x1 --in-place",
+    "sweep --in-place",
+    "move 6x4 2x1 3x2 --in-place=1",
+  )
+
+  expect_refusal(arguments, "--in-place")
+}
+
 // A panic exits with 101, which a simulated machine takes for a failed test.
 test "move panics before it prints anything, if the C module loses a cell" {
   sim.allow_panics(1)
   (list, table) = each((false, false), (true, false), (false, true))
-  options = MoveOptions { uses_old: true, list, table, rank: each(none, some(0)) }
+  in_place = each(false, true)
+  options = MoveOptions { uses_old: true, in_place, list, table, rank: each(none, some(0)) }
   command = Command.move(Pair { x: 4, y: 2 }, Pair { x: 2, y: 1 }, Pair { x: 1, y: 1 }, options)
   Legacy.patch.answer_next(rect(3, 4, 0, 2))
   expect tasks.isolated(() => run(command)) fails tasks.StopReport(_)

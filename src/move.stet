@@ -11,7 +11,8 @@ import ./split
 import ./transfer { Transfer, fills }
 
 // The data is cut by `longitude` and `latitude`, and is wanted in the patches and borders of `to`.
-pub data Move { longitude: Cuts, latitude: Cuts, to: Layout }
+// If it's in place, each rank's cells stay where they are on the grid unless a piece moves them.
+pub data Move { longitude: Cuts, latitude: Cuts, to: Layout, is_in_place: Bool = false }
   where longitude.cells == to.columns
     and latitude.cells == to.rows
     and longitude.patches * latitude.patches <= max_count
@@ -84,6 +85,11 @@ spec fn was_visited(piece: Transfer) -> Bool { hand_over(piece, _) returned _ }
 // Nothing precedes itself, so this also means that the piece hasn't come before.
 spec fn Move.comes_next(self, piece: Transfer) -> Bool {
   every hand_over(earlier, _) returned _ { @precedes(earlier, piece) }
+}
+
+// A rank that meets itself around the globe still has to copy those cells into its border.
+fn Move.leaves_out(self, piece: Transfer) -> Bool {
+  @is_in_place and piece.from == piece.to and piece.laps == 0
 }
 
 // A rank's new patch with its border, which may go past the poles.
@@ -161,7 +167,7 @@ pub fn Move.for_each_received(self, receiver: Int, visit: fn(Transfer)) {
         @senders_give_the_order(piece, next)
       }
 
-      hand_over(next, visit)
+      if not @leaves_out(next) { hand_over(next, visit) }
     }
   }
 }
@@ -263,7 +269,8 @@ pub fn Move.for_each_sent(self, sender: Int, receivers: Span, visit: fn(Transfer
                 and (piece.to < receiver or (piece.to == receiver and piece.laps < laps)))
           }
 
-          hand_over(@piece(sender, receiver, laps), visit)
+          next = @piece(sender, receiver, laps)
+          if not @leaves_out(next) { hand_over(next, visit) }
         }
       }
     }
@@ -362,7 +369,7 @@ pub proof fn Move.needs_no_tags(self, a: Transfer, b: Transfer) {
 
 // **Same patches.** If the patches don't change, the pieces are each patch itself and the messages
 // of its border.
-pub proof fn Move.in_place_is_a_border_exchange(self, rank: Int) {
+pub proof fn Move.same_patches_give_a_border_exchange(self, rank: Int) {
   require @starts_from(@to), @to.has_rank(rank)
 
   spec own = Transfer { from: rank, to: rank, cells: split.patch(@to, rank), laps: 0 }

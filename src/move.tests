@@ -32,3 +32,27 @@ test "a rank is told of just its own pieces, in the order of the whole move" (sm
     expect move.pieces(rank) == all.filter(piece => piece.from == rank or piece.to == rank)
   }
 }
+
+fn in_place(from: Layout, to: Layout) -> Move { Move { ..Move(from, to), is_in_place: true } }
+
+test "in place, a rank is told of just the cells that it lacks, in order" (small: SmallMove) {
+  move = in_place(small.from(), small.to())
+  all = plain_move.pieces_in_place(New {}.patches(small.from()), small.to())
+  expect move.pieces() == all
+  for rank in 0..max(move.sender_count(), move.to.patch_count()) {
+    expect move.pieces(rank) == all.filter(piece => piece.from == rank or piece.to == rank)
+  }
+}
+
+test "in place, the same pieces travel, in the same order" (small: SmallMove) {
+  expect in_place(small.from(), small.to()).pieces().filter(piece => piece.from != piece.to)
+    == Move(small.from(), small.to()).pieces().filter(piece => piece.from != piece.to)
+}
+
+test "in place, a move to the same patches is just its borders' messages" (small: Small) {
+  layout = small.layout()
+  pieces = in_place(layout, layout).pieces()
+  for rank in 0..layout.patch_count() {
+    expect pieces.filter(piece => piece.to == rank) == borders.receives(layout, rank)
+  }
+}

@@ -5,17 +5,26 @@ import ./legacy { Legacy }
 import ./plain_move { SmallMove }
 import ./transfer { Transfer }
 
-fn old_pieces(from: Layout, to: Layout, only: Int?) -> List<Transfer> {
+fn old_pieces(from: Layout, to: Layout, only: Int?, is_in_place: Bool = false) -> List<Transfer> {
   var pieces = List<Transfer>()
-  read(from, to, only).for_each(only, piece => pieces.push(piece))
+  move = Move { ..read(from, to, only), is_in_place }
+  move.for_each(only, piece => pieces.push(piece))
   pieces
 }
 
 fn expect_pieces_from(sources: [Rect], from: Layout, to: Layout) {
-  all = plain_move.pieces(sources, to)
-  expect old_pieces(from, to, none) == all
-  for rank in 0..max(from.patch_count(), to.patch_count()) {
-    expect old_pieces(from, to, rank) == all.filter(piece => piece.from == rank or piece.to == rank)
+  for is_in_place in [false, true] {
+    all = if is_in_place {
+      plain_move.pieces_in_place(sources, to)
+    } else {
+      plain_move.pieces(sources, to)
+    }
+
+    expect old_pieces(from, to, none, is_in_place) == all
+    for rank in 0..max(from.patch_count(), to.patch_count()) {
+      expect old_pieces(from, to, rank, is_in_place)
+        == all.filter(piece => piece.from == rank or piece.to == rank)
+    }
   }
 }
 

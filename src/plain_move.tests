@@ -53,3 +53,11 @@ pub fn pieces(sources: [Rect], to: Layout) -> List<Transfer> {
 
   all
 }
+
+// The same, without the pieces whose receiver already has the cells where they'd be placed.
+pub fn pieces_in_place(sources: [Rect], to: Layout) -> List<Transfer> {
+  pieces(sources, to).filter(piece => {
+    placed = piece.destination(to)
+    piece.to >= sources.size or sources[piece.to].overlap(placed) != placed
+  })
+}

@@ -15,11 +15,24 @@ fn array_of(patch: Rect) -> Map<(Int, Int), (Int, Int)> {
 
 test "a model that follows the table fills each patch and border once, and no more" (
   small: SmallMove,
+  is_in_place: Bool,
 ) {
   (from, to) = (small.from(), small.to())
-  move = Move(from, to)
+  move = Move { ..Move(from, to), is_in_place }
   before = List.filled_by(from.patch_count(), rank => array_of(split.patch(from, rank)))
   var after = Map<(Int, Int, Int), (Int, Int)>()
+
+  // In place, a rank starts with those of its old cells that lie in its new patch or its border.
+  if is_in_place {
+    for rank in 0..min(from.patch_count(), to.patch_count()) {
+      target = split.patch(to, rank)
+      for _, (column, row) in before[rank] {
+        if not target.grown(to.border).has(column, row) { continue }
+        after[(rank, column - target.columns.start, row - target.rows.start)] = (column, row)
+      }
+    }
+  }
+
   move.for_each(none, piece => {
     numbers = table_line(move, piece).split(',').map(field => field.to_int() else panic("an Int"))
     [sender, receiver, _, column, row, width, height, from_x, from_y, to_x, to_y] =

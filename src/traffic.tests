@@ -9,8 +9,7 @@ fn busiest(pieces: [Transfer], rank_of: fn(Transfer) -> Int) -> Text {
   "{greatest.with_commas()}, by rank {cells.find(greatest) else panic("it's in the list")}"
 }
 
-test "the totals are those of the pieces that following each cell gives" (small: SmallMove) {
-  all = plain_move.pieces(New {}.patches(small.from()), small.to())
+fn totals_of(all: [Transfer]) -> Text {
   traveling = all.filter(piece => piece.from != piece.to)
   var expected: List<Text> = [
     "Pieces: {all.size.with_commas()}, traveling: {traveling.size.with_commas()}",
@@ -22,5 +21,13 @@ test "the totals are those of the pieces that following each cell gives" (small:
     expected.push("Most cells received: {busiest(traveling, piece => piece.to)}")
   }
 
-  expect describe(Move(small.from(), small.to()), none) == expected.join("\n")
+  expected.join("\n")
+}
+
+test "the totals are those of the pieces that following each cell gives" (small: SmallMove) {
+  sources = New {}.patches(small.from())
+  move = Move(small.from(), small.to())
+  expect describe(move, none) == totals_of(plain_move.pieces(sources, small.to()))
+  expect describe(Move { ..move, is_in_place: true }, none)
+    == totals_of(plain_move.pieces_in_place(sources, small.to()))
 }

@@ -44,3 +44,11 @@ done
 # One cell, on two million laps.
 "$PROGRAM" move 1x1 1x1 1x1 --border 1000000 --old > out
 has '^Pieces: 2,000,001, traveling: 0$'
+
+# In place, only the lap on which the cell already lies is left out.
+"$PROGRAM" move 1x1 1x1 1x1 --border 1000000 --old --in-place > out
+has '^Pieces: 2,000,000, traveling: 0$'
+
+# A border exchange on the 1 km grid. Each patch has 8 neighbors, or 5 at a pole.
+"$PROGRAM" move 43200x21601 512x512 512x512 --in-place > out
+has '^Pieces: 2,094,080, traveling: 2,094,080$'
