@@ -146,6 +146,8 @@ fn run_move(from: Layout, to: Layout, options: MoveOptions) {
     move.to == to and only == options.rank and (options.uses_old or move.starts_from(from))
   }
 
+  claim before plan.print(move, _, _) { move.is_in_place == options.in_place }
+
   ranks = max(from.patch_count(), to.patch_count())
   if options.rank is some(rank) and not (0 <= rank < ranks) {
     fail BadArgument { message: "the rank must be from 0 to {ranks - 1}" }

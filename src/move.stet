@@ -66,6 +66,11 @@ pub spec fn Move.is_due(self, piece: Transfer) -> Bool {
     and rows.start < rows.end
 }
 
+// Whether this is a piece, and one that's left if the move is in place.
+pub spec fn Move.is_needed(self, piece: Transfer) -> Bool {
+  @is_due(piece) and (not @is_in_place or piece.from != piece.to or piece.laps != 0)
+}
+
 // By receiver, then first row, then the first column where they're placed.
 pub spec fn Move.precedes(self, a: Transfer, b: Transfer) -> Bool {
   if a.to != b.to { return a.to < b.to }
@@ -138,11 +143,11 @@ pub fn Move.for_each_received(self, receiver: Int, visit: fn(Transfer)) {
   require @to.has_rank(receiver)
 
   claim before hand_over(piece, _) {
-    @is_due(piece) and piece.to == receiver and @comes_next(piece)
+    @is_needed(piece) and piece.to == receiver and @comes_next(piece)
   }
 
   claim every piece: Transfer {
-    was_visited(piece) == (@is_due(piece) and piece.to == receiver)
+    was_visited(piece) == (@is_needed(piece) and piece.to == receiver)
   }
 
   Rect { columns: across, rows: down } = @senders_to(receiver)
@@ -151,7 +156,7 @@ pub fn Move.for_each_received(self, receiver: Int, visit: fn(Transfer)) {
       // It has visited the pieces from the senders that come before (x, y).
       invariant every piece: Transfer {
         was_visited(piece)
-          == (@is_due(piece) and piece.to == receiver and @comes_from_before(piece, x, y))
+          == (@is_needed(piece) and piece.to == receiver and @comes_from_before(piece, x, y))
       }
 
       sender = y * @longitude.patches + x.floor_mod(@longitude.patches)
@@ -278,12 +283,12 @@ pub fn Move.for_each_sent(self, sender: Int, receivers: Span, visit: fn(Transfer
 }
 
 spec fn Move.is_sent(self, piece: Transfer, sender: Int, receivers: Span) -> Bool {
-  @is_due(piece) and piece.from == sender and receivers.has(piece.to)
+  @is_needed(piece) and piece.from == sender and receivers.has(piece.to)
 }
 
 // Whether a piece belongs to the whole move, or to one rank's part of it.
 pub spec fn Move.is_listed(self, piece: Transfer, only: Int?) -> Bool {
-  @is_due(piece) and (only is none or only == piece.from or only == piece.to)
+  @is_needed(piece) and (only is none or only == piece.from or only == piece.to)
 }
 
 // Every piece in order, or just those that one rank sends or receives.
@@ -295,7 +300,7 @@ pub fn Move.for_each(self, only: Int?, visit: fn(Transfer)) {
   rank = only else {
     for receiver in 0..@to.patch_count() {
       invariant every piece: Transfer {
-        was_visited(piece) == (@is_due(piece) and piece.to < receiver)
+        was_visited(piece) == (@is_needed(piece) and piece.to < receiver)
       }
 
       @for_each_received(receiver, visit)
@@ -360,6 +365,27 @@ spec fn Move.writes(self, piece: Transfer, rank: Int, column: Int, row: Int) -> 
   @is_due(piece) and piece.to == rank and fills(@to, piece, column, row)
 }
 
+// **Whole patches, in place.** Of the pieces that fill a position, the only ones left out are those
+// whose receiver already has that cell there. Without `is_in_place`, none is.
+pub proof fn Move.leaves_out_just_what_is_there(self, piece: Transfer, column: Int, row: Int) {
+  require Int.min_value() <= column <= Int.max_value(), Int.min_value() <= row <= Int.max_value()
+  require @to.has_rank(piece.to), @writes(piece, piece.to, column, row)
+
+  claim @is_listed(piece, none)
+    == not (@is_in_place and @has_sender(piece.to) and @source(piece.to).has(column, row))
+
+  @fills_each_position_once(piece.to, column, row)
+}
+
+// **What travels is kept.** A move in place lists the same traveling pieces, in the same order.
+pub proof fn Move.keeps_what_travels(self, a: Transfer, b: Transfer, only: Int?) {
+  spec in_place = Move { ..self, is_in_place: true }
+  spec whole = Move { ..self, is_in_place: false }
+
+  claim if a.from != a.to { in_place.is_listed(a, only) == whole.is_listed(a, only) }
+  claim in_place.precedes(a, b) == whole.precedes(a, b)
+}
+
 // **No tags.** Both ranks are told of a piece between them, or neither is. And since each rank's
 // pieces come in the order of `precedes`, two of them can't come one way round and also the other.
 pub proof fn Move.needs_no_tags(self, a: Transfer, b: Transfer) {
@@ -368,14 +394,14 @@ pub proof fn Move.needs_no_tags(self, a: Transfer, b: Transfer) {
 }
 
 // **Same patches.** If the patches don't change, the pieces are each patch itself and the messages
-// of its border.
+// of its border. In place, they're just those messages.
 pub proof fn Move.same_patches_give_a_border_exchange(self, rank: Int) {
   require @starts_from(@to), @to.has_rank(rank)
 
   spec own = Transfer { from: rank, to: rank, cells: split.patch(@to, rank), laps: 0 }
 
   claim every piece: Transfer {
-    (@is_due(piece) and piece.to == rank)
-      == (piece == own or borders.receives(@to, rank).has(piece))
+    (@is_needed(piece) and piece.to == rank)
+      == ((piece == own and not @is_in_place) or borders.receives(@to, rank).has(piece))
   }
 }
