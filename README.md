@@ -33,6 +33,7 @@ A layout is a grid (columns x rows), its patches (across x down) and a border's 
 | Total what it takes to move data from the old split to the new | `tmp/gridsplit move 360x181 8x64 8x64 --old` |
 | List the pieces of a move to more processors | `tmp/gridsplit move 360x181 8x12 8x64 --list` |
 | Give rank 16 its own pieces, as a table to load | `tmp/gridsplit move 360x181 8x12 8x64 --rank 16 --table` |
+| Make the table of a border exchange, for a model that updates in place | `tmp/gridsplit move 360x181 8x12 8x12 --in-place --table` |
 
 Columns, rows and ranks count from 0, ranks go row by row, and `4:7` includes both ends. Loads are *uneven* if patches differ by more than one row or column, and a percentage is the heaviest patch's excess over an even share. A *stray* cell arrives twice, outside the border, or not from its owner.
 
@@ -43,7 +44,7 @@ Sizes, widths and the number of patches can be up to a billion, to fit the C mod
 - It holds every patch, and each message until it has reached both of that message's ranks. That grows quickly with the border: `compare 360x181 64x64 --border 360` takes 1.4 GB.
 - Each lap of a border around the globe has its own messages, so even `compare 1x1 1x1 --border 1000000000` runs out of memory.
 - A sweep visits the layouts that it skips too, at about 8 million a second, so end a range near the grid's size.
-- A move's time follows its pieces, and it holds none of them. Moving 43200x21601 from 512x512 to 500x400, which is about a million pieces, takes 0.3 seconds, or 1 with `--old`. One rank's pieces don't wait for the others'. With `--old`, it holds the old boundaries that it needs.
+- A move's time follows its pieces, counting any that `--in-place` leaves out, and it holds none of them. Moving 43200x21601 from 512x512 to 500x400, which is about a million pieces, takes 0.3 seconds, or 1 with `--old`. One rank's pieces don't wait for the others'. With `--old`, it holds the old boundaries that it needs.
 
 ## Moving data
 `move GRID FROM TO` starts with the data in the FROM patches, cut by the new formulas, or by the C module with `--old`. It ends with the data in the TO patches, always cut by the new formulas, and their borders filled.
@@ -63,6 +64,10 @@ A *piece* is the whole rectangle that one FROM patch gives to one TO patch and i
 | `column,row,width,height` | Its first cell on the grid, and its size |
 | `from_column,from_row` | That cell's offset from the first cell of the sender's FROM patch |
 | `to_column,to_row` | Its offset, as placed, from the first cell of the receiver's TO patch, which can be negative in the border |
+
+`--in-place` is for a model that updates its arrays in place. It leaves out each piece that a rank gives to itself with 0 laps, since those cells are already where they belong on the grid. The other pieces don't change, and the totals count only them.
+- A rank that meets itself around the globe, as in `move 6x4 1x2 1x2`, still gets those pieces from itself, since nothing else fills that part of its border. So a model has to copy any line whose sender is its receiver.
+- If a rank's FROM and TO patches start at different cells, the cells that it keeps get other offsets from the patch's first cell, and no line says so.
 
 ## What's proved
 **The new formulas,** on every layout:
@@ -88,8 +93,9 @@ These start from the formulas' answers. The few lines that fetch those are only 
 - Every piece is found once, in order of receiver, first row and first placed column. With `--rank`, just that rank's pieces are found, in the same order. So any two ranks get the same pieces between them, in the same order.
 - With FROM equal to TO, the pieces are each patch itself and exactly the messages of `borders`.
 - A rank is refused exactly when it's in neither layout.
+- `--in-place` changes the first three only by leaving out a piece exactly when its receiver already has those cells where they'd be placed. The pieces that travel are the same, in the same order. With FROM equal to TO, exactly the messages of `borders` are left.
 
-The first two hold with `--old` too, for the boundaries that were read. That those are the C module's is checked at run time. Turning the pieces into the list, the table and the totals is only tested, and so is that nothing travels on an even grid with `--old --border 0`.
+All but what's said of FROM equal to TO holds with `--old` too, for the boundaries that were read. That those are the C module's is checked at run time. Turning the pieces into the list, the table and the totals is only tested, and so is that nothing travels on an even grid with `--old --border 0`.
 
 **The command line.** `360x181` is read as those two numbers, and each command works on the layout, cell or rank that it was given. A grid and its patches are refused exactly when a patch would be empty, or there would be more than a billion. Sorting the words into operands and options is left to Stet's library, and only tested.
 
