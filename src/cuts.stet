@@ -111,7 +111,11 @@ fn Cuts.owner(self, position: Int) -> Int {
   index = low.index + @stretch(at).owner(on_grid - low.position)
   proof @lies_between_pins(at, index)
   proof @lies_between_pins(at, index + 1)
+
+  // On the position's own lap, the patch's start is just that many globes further east.
   proof @repeats_each_lap(index, position.floor_div(@cells))
+
+  // So is its end.
   proof @repeats_each_lap(index + 1, position.floor_div(@cells))
   index + position.floor_div(@cells) * @patches
 }

@@ -119,8 +119,10 @@ proof fn Move.has_one_holder(self, column: Int, row: Int) {
   is_the_only_index(@longitude, column, x)
   is_the_only_index(@latitude, row, y)
 
-  // A sender has the cell just if it's at both of those indexes.
+  // Only the holder is at both of those indexes.
   @is_the_only_sender_at(x, y, @holder(column, row), 0)
+
+  // A sender has the cell just if it's at both of them.
   prove every sender in 0..@sender_count() {
     @source(sender).has(column, row) == (@x(sender, 0) == x and @y(sender) == y)
   } by {
