@@ -89,13 +89,15 @@ These start from the formulas' answers. The few lines that fetch those are only 
 **A sweep** compares each layout that it comes to, unless the other commands would refuse it, and counts it once under each fault that it has. Of those with uneven loads, none has a greater load than the one that's picked as the worst, and none before that one has as great a load. Loads are compared exactly. The same goes for missing border cells. It compares only sizes from its lists, but reading those lists, and taking every combination once and in order, are only tested.
 
 **A move,** from the new formulas' patches:
-- Every TO patch and its border get each of their cells exactly once, from the rank that had it, and nothing is written elsewhere.
+- Every TO patch and its border get each of their cells exactly once, from the rank that had it, and nothing is written elsewhere. With `--in-place`, that counts the cells that are already there.
 - Every piece is found once, in order of receiver, first row and first placed column. With `--rank`, just that rank's pieces are found, in the same order. So any two ranks get the same pieces between them, in the same order.
-- With FROM equal to TO, the pieces are each patch itself and exactly the messages of `borders`.
+- `--in-place` leaves out a piece exactly when its receiver already has those cells at the same place on the grid. They may still be at other offsets in its patch. The pieces that travel are the same, in the same order.
+- With FROM equal to TO, the pieces are each patch itself and exactly the messages of `borders`. `--in-place` leaves just those messages.
 - A rank is refused exactly when it's in neither layout.
-- `--in-place` changes the first three only by leaving out a piece exactly when its receiver already has those cells where they'd be placed. The pieces that travel are the same, in the same order. With FROM equal to TO, exactly the messages of `borders` are left.
 
-All but what's said of FROM equal to TO holds with `--old` too, for the boundaries that were read. That those are the C module's is checked at run time. Turning the pieces into the list, the table and the totals is only tested, and so is that nothing travels on an even grid with `--old --border 0`.
+Turning the pieces into the list, the table and the totals is only tested.
+
+**A move with `--old`** is proved to keep the same rules, apart from the one for FROM equal to TO, for whatever boundaries it starts from. Starting from the C module's boundaries is only tested, and so is the run-time check of them, described below. With `--rank`, each rank reads its own part of the boundaries, so two ranks' lists rely on that check to agree. That nothing travels on an even grid with `--old --border 0` is only tested too.
 
 **The command line.** `360x181` is read as those two numbers, and each command works on the layout, cell or rank that it was given. A grid and its patches are refused exactly when a patch would be empty, or there would be more than a billion. Sorting the words into operands and options is left to Stet's library, and only tested.
 
