@@ -562,6 +562,7 @@ test "move --in-place lists the pieces that are left, as they were" with scenari
     """
       rank 1 to rank 0: columns 5, rows 0:2, placed at columns -1
       rank 0 to rank 1: columns 1:2, rows 0:2
+      rank 1 to rank 1: columns 3:4, rows 0:2
       rank 1 to rank 2: columns 3:5, rows 0:2
       rank 0 to rank 2: columns 0, rows 0:2, placed at columns 6
       rank 1 to rank 3: columns 5, rows 1:3, placed at columns -1
@@ -570,8 +571,8 @@ test "move --in-place lists the pieces that are left, as they were" with scenari
       rank 1 to rank 4: columns 3:4, rows 1:3
       rank 1 to rank 5: columns 3:5, rows 1:3
       rank 0 to rank 5: columns 0, rows 1:3, placed at columns 6
-      Pieces: 10, traveling: 10
-      Cells: 57, traveling: 57
+      Pieces: 11, traveling: 10
+      Cells: 63, traveling: 57
       Most cells sent: 30, by rank 1
       Most cells received: 12, by rank 2
       """,
@@ -614,9 +615,11 @@ test "move --in-place works from the C module's patches" with scenarios {
     "move 4x11 1x4 1x4 --old --border 0 --in-place --list",
     """
       rank 2 to rank 1: columns 0:3, rows 4
+      rank 2 to rank 2: columns 0:3, rows 5
       rank 3 to rank 2: columns 0:3, rows 6:7
-      Pieces: 2, traveling: 2
-      Cells: 12, traveling: 12
+      rank 3 to rank 3: columns 0:3, rows 8:10
+      Pieces: 4, traveling: 2
+      Cells: 28, traveling: 12
       Most cells sent: 8, by rank 3
       Most cells received: 8, by rank 2
       """,
@@ -647,13 +650,14 @@ test "move --in-place works for one rank of the C module's patches" with scenari
     "move 12x7 4x2 3x2 --old --in-place --rank 1 --list",
     """
       rank 1 to rank 0: columns 3:4, rows 0:2
+      rank 1 to rank 1: columns 3:5, rows 0:2
       rank 2 to rank 1: columns 6:8, rows 0:2
       rank 5 to rank 1: columns 3:5, rows 3
       rank 6 to rank 1: columns 6:8, rows 3
       rank 1 to rank 3: columns 3:4, rows 2
       rank 1 to rank 4: columns 3:5, rows 2
-      Pieces: 6, traveling: 6
-      Cells: 26, traveling: 26
+      Pieces: 7, traveling: 6
+      Cells: 35, traveling: 26
       """,
   )
 }
@@ -664,6 +668,60 @@ test "move --in-place finds one rank's pieces among a billion patches" with scen
     """
       Pieces: 16, traveling: 16
       Cells: 520,032, traveling: 520,032
+      """,
+  )
+}
+
+// Rank 1's patch starts at column 3 before, and at column 2 afterwards. Rank 0's starts at 0.
+test "move --in-place keeps a rank's own piece if its offsets change" with scenarios {
+  expect_output(
+    "move 6x4 2x1 3x2 --in-place --table",
+    """
+      sender,receiver,laps,column,row,width,height,from_column,from_row,to_column,to_row
+      1,0,-1,5,0,1,3,2,0,-1,0
+      0,1,0,1,0,2,3,1,0,-1,0
+      1,1,0,3,0,2,3,0,0,1,0
+      1,2,0,3,0,3,3,0,0,-1,0
+      0,2,1,0,0,1,3,0,0,2,0
+      1,3,-1,5,1,1,3,2,1,-1,-1
+      0,3,0,0,1,3,3,0,1,0,-1
+      0,4,0,1,1,2,3,1,1,-1,-1
+      1,4,0,3,1,2,3,0,1,1,-1
+      1,5,0,3,1,3,3,0,1,-1,-1
+      0,5,1,0,1,1,3,0,1,2,-1
+      """,
+  )
+}
+
+test "move --in-place counts the cells that shift, but not as traveling" with scenarios {
+  expect_output(
+    "move 1440x721 24x32 24x32 --old --in-place",
+    """
+      Pieces: 4,560, traveling: 3,840
+      Cells: 1,101,744, traveling: 440,784
+      Most cells sent: 1,102, by rank 744
+      Most cells received: 1,070, by rank 720
+      """,
+  )
+}
+
+// Rank 30003's patch starts a column further east afterwards. Rank 30002's only grows.
+test "move --in-place tells a shifted patch from a grown one, on the largest grid" with scenarios {
+  expect_output(
+    "move 1000000000x1000000000 30000x25000 30000x25000 --old --border 0 --in-place --rank 30003 --table",
+    """
+      sender,receiver,laps,column,row,width,height,from_column,from_row,to_column,to_row
+      30003,30002,0,99999,40000,1,40000,0,0,33333,0
+      30003,30003,0,100000,40000,33332,40000,1,0,0,0
+      30004,30003,0,133332,40000,1,40000,0,0,33332,0
+      """,
+  )
+
+  expect_output(
+    "move 1000000000x1000000000 30000x25000 30000x25000 --old --border 0 --in-place --rank 30002 --table",
+    """
+      sender,receiver,laps,column,row,width,height,from_column,from_row,to_column,to_row
+      30003,30002,0,99999,40000,1,40000,0,0,33333,0
       """,
   )
 }
@@ -687,6 +745,26 @@ test "move --in-place keeps what a rank gives to its own border around the globe
       Cells: 24, traveling: 16
       Most cells sent: 8, by rank 0
       Most cells received: 8, by rank 0
+      """,
+  )
+
+  expect_output(
+    "move 8x4 1x2 1x2 --in-place --list",
+    """
+      rank 0 to rank 0: columns 7, rows 0:1, placed at columns -1
+      rank 0 to rank 0: columns 0, rows 0:1, placed at columns 8
+      rank 1 to rank 0: columns 7, rows 2, placed at columns -1
+      rank 1 to rank 0: columns 0:7, rows 2
+      rank 1 to rank 0: columns 0, rows 2, placed at columns 8
+      rank 0 to rank 1: columns 7, rows 1, placed at columns -1
+      rank 0 to rank 1: columns 0:7, rows 1
+      rank 0 to rank 1: columns 0, rows 1, placed at columns 8
+      rank 1 to rank 1: columns 7, rows 2:3, placed at columns -1
+      rank 1 to rank 1: columns 0, rows 2:3, placed at columns 8
+      Pieces: 10, traveling: 6
+      Cells: 28, traveling: 20
+      Most cells sent: 10, by rank 0
+      Most cells received: 10, by rank 0
       """,
   )
 }
