@@ -365,14 +365,27 @@ spec fn Move.writes(self, piece: Transfer, rank: Int, column: Int, row: Int) -> 
   @is_due(piece) and piece.to == rank and fills(@to, piece, column, row)
 }
 
-// **Whole patches, in place.** Of the pieces that fill a position, the only ones left out are those
-// whose receiver already has that cell there. Without `is_in_place`, none is.
+// Whether a position of a rank's new patch or border has the right cell if nothing is written
+// there, both for a model that goes by place on the grid and for one that goes by offsets.
+spec fn Move.is_already_right(self, rank: Int, column: Int, row: Int) -> Bool {
+  if not @has_sender(rank) or not @to.has_rank(rank) { return false }
+
+  source = @source(rank)
+  target = split.patch(@to, rank)
+
+  // The cell that the rank's array has at this position's offsets.
+  held_column = source.columns.start + (column - target.columns.start)
+  held_row = source.rows.start + (row - target.rows.start)
+  source.has(column, row) and held_column == column.floor_mod(@to.columns) and held_row == row
+}
+
+// **Whole patches, in place.** A piece that fills a position is left out exactly when that position
+// is already right, however the model finds its cells. Without `is_in_place`, none is.
 pub proof fn Move.leaves_out_just_what_is_there(self, piece: Transfer, column: Int, row: Int) {
   require Int.min_value() <= column <= Int.max_value(), Int.min_value() <= row <= Int.max_value()
   require @to.has_rank(piece.to), @writes(piece, piece.to, column, row)
 
-  claim @is_listed(piece, none)
-    == not (@is_in_place and @has_sender(piece.to) and @source(piece.to).has(column, row))
+  claim @is_listed(piece, none) == not (@is_in_place and @is_already_right(piece.to, column, row))
 
   @fills_each_position_once(piece.to, column, row)
 }

@@ -54,10 +54,17 @@ pub fn pieces(sources: [Rect], to: Layout) -> List<Transfer> {
   all
 }
 
-// The same, without the pieces whose receiver already has the cells where they'd be placed.
+// The same, without the pieces whose receiver already has the cells where they'd be placed, and at
+// the same offsets.
 pub fn pieces_in_place(sources: [Rect], to: Layout) -> List<Transfer> {
   pieces(sources, to).filter(piece => {
+    source = sources.get(piece.to) else return true
     placed = piece.destination(to)
-    piece.to >= sources.size or sources[piece.to].overlap(placed) != placed
+    source.overlap(placed) != placed
+      or offsets(placed, source) != offsets(placed, split.patch(to, piece.to))
   })
+}
+
+fn offsets(cells: Rect, patch: Rect) -> (Int, Int) {
+  (cells.columns.start - patch.columns.start, cells.rows.start - patch.rows.start)
 }
