@@ -1,8 +1,7 @@
 # Notes
 
 ## Open questions about the spec
-- **Should `--in-place` leave out what a rank gives to itself around the globe?** The ticket leaves out every piece that a rank gives to itself. But in `move 6x4 1x2 1x2`, rank 0 fills its border at column -1 from its own column 5, and nothing else writes there. Without that piece the border would go stale at every time step, against rules 4 and 8. So such pieces, whose `laps` isn't 0, are kept, and a model has to copy them. None of the ticket's cases has one.
-- **Do the models index their arrays by place on the grid?** Where a rank's FROM and TO patches start at different cells, the cells that it keeps stay put on the grid, but their offsets from the patch's first cell change. The ticket's cases leave those pieces out, so `--in-place` does. A model that indexes from its patch's first cell has to shift them itself.
+None.
 
 ## Rules that must always hold
 1. Every cell has exactly one owner, and the lookup names that owner.
@@ -12,7 +11,7 @@
 5. No patch is more than one row taller, or one column wider, than another.
 6. A comparison never hides a fault, and never reports one that isn't there.
 7. No layout of a sweep is worse than the one that it names as the worst, and none before that one is as bad. This goes for missing border cells, and for loads, where only layouts with uneven loads compete.
-8. After a move, every TO patch and its border hold each of their cells exactly once, from the rank that had it, and nothing is written elsewhere. With `--in-place`, that counts the cells that the rank already has at the same position.
+8. After a move, every TO patch and its border hold each of their cells exactly once, from the rank that had it, and nothing is written elsewhere. With `--in-place`, that counts the cells that the rank already has at the same place and the same offsets, so they end up right whether a model goes by offsets or by place on the grid.
 9. Any two ranks are told of the same pieces between them, in the same order, so a model needs no tags for them.
 10. With FROM equal to TO, and without `--old`, the pieces are each patch itself and exactly the messages of `borders`. `--in-place` leaves just those messages. With FROM equal to TO and `--old --border 0`, nothing travels on a grid that divides evenly.
 11. `--in-place` never drops, changes or reorders a piece that travels.
@@ -42,5 +41,5 @@
 - A move refuses `--list` together with `--table`, and a `--rank` that's in neither layout. A refusal prints no answer.
 - If the C module's answers would lose or double a cell of a move, it stops with 101 before it prints anything. So it does if an old patch is empty, or the old patches don't line up in rows and columns by rank.
 - `move --old --rank R` checks only R's own patch, those that R receives from, and the neighbors of all these. A fault that's further away goes unseen, though the same move without `--rank` would stop for it.
-- `--in-place` leaves out just the pieces that a rank gives to itself with 0 laps. The rest keep their order, wording and offsets, and the totals count only them. If none is left, the totals are 0, the table is its header alone, and the exit code is 0.
+- `--in-place` leaves out just the pieces that a rank gives to itself with 0 laps, and whose column and row offsets both stay the same. The rest keep their order, wording and offsets, and the totals count only them. One that a rank gives to itself doesn't travel. If none is left, the totals are 0, the table is its header alone, and the exit code is 0.
 - A move's time follows its pieces, counting any that `--in-place` leaves out, and not its cells. With `--rank`, it follows only that rank's pieces.

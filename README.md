@@ -65,9 +65,11 @@ A *piece* is the whole rectangle that one FROM patch gives to one TO patch and i
 | `from_column,from_row` | That cell's offset from the first cell of the sender's FROM patch |
 | `to_column,to_row` | Its offset, as placed, from the first cell of the receiver's TO patch, which can be negative in the border |
 
-`--in-place` is for a model that updates its arrays in place. It leaves out each piece that a rank gives to itself with 0 laps, since those cells are already where they belong on the grid. The other pieces don't change, and the totals count only them.
-- A rank that meets itself around the globe, as in `move 6x4 1x2 1x2`, still gets those pieces from itself, since nothing else fills that part of its border. So a model has to copy any line whose sender is its receiver.
-- If a rank's FROM and TO patches start at different cells, the cells that it keeps get other offsets from the patch's first cell, and no line says so.
+`--in-place` is for a model that updates its arrays in place. It leaves out a piece only if its sender is its receiver, its laps are 0, and both of its offsets stay the same. Those cells are already where they belong, whether a model goes by offsets or by place on the grid. The other pieces don't change, and the totals count only them. A model has to copy any line whose sender is its receiver, and there are two kinds:
+- A rank that meets itself around the globe, as in `move 6x4 1x2 1x2`, still gets those pieces from itself, since nothing else fills that part of its border.
+- A rank whose patch starts at another cell afterwards, as rank 1's does in `move 6x4 2x1 3x2`, gets a piece that takes the cells that it keeps to their new offsets.
+
+**A model whose patch starts at another cell afterwards, and that goes by offsets in one array, has to read all its pieces before it writes any.** Otherwise it may overwrite cells that it has yet to copy or send.
 
 ## What's proved
 **The new formulas,** on every layout:
@@ -91,7 +93,7 @@ These start from the formulas' answers. The few lines that fetch those are only 
 **A move,** from the new formulas' patches:
 - Every TO patch and its border get each of their cells exactly once, from the rank that had it, and nothing is written elsewhere. With `--in-place`, that counts the cells that are already there.
 - Every piece is found once, in order of receiver, first row and first placed column. With `--rank`, just that rank's pieces are found, in the same order. So any two ranks get the same pieces between them, in the same order.
-- `--in-place` leaves out a piece exactly when its receiver already has those cells at the same place on the grid. They may still be at other offsets in its patch. The pieces that travel are the same, in the same order.
+- `--in-place` leaves out a piece exactly when its receiver already has those cells at the same place on the grid, and at the same offsets from its patch's first cell. The pieces that travel are the same, in the same order.
 - With FROM equal to TO, the pieces are each patch itself and exactly the messages of `borders`. `--in-place` leaves just those messages.
 - A rank is refused exactly when it's in neither layout.
 
@@ -113,4 +115,4 @@ Nothing is proved about the C module. Each of its answers is checked to be small
 Before `move --old` prints anything, it checks that the module's patches line up in rows and columns, and hold each cell exactly once. If they don't, it stops with 101. With `--rank` it checks only that rank's patch, those that it receives from, and their neighbors.
 
 ## What's only tested
-Besides what's named above: the text of the reports, including percentages and the sweep's worst layouts, a sweep's counts of skipped and evenly dividing layouts, and all else that `split`, `owner` and `borders` print, such as areas and the old answers. The tests run the real C code, set the checks against counts of single cells, and plant wrong patches, owners and lists for the checks to find and the reports to show. They set a move's pieces and totals against a model that follows one cell at a time, and carry out its table as a weather model would.
+Besides what's named above: the text of the reports, including percentages and the sweep's worst layouts, a sweep's counts of skipped and evenly dividing layouts, and all else that `split`, `owner` and `borders` print, such as areas and the old answers. The tests run the real C code, set the checks against counts of single cells, and plant wrong patches, owners and lists for the checks to find and the reports to show. They set a move's pieces and totals against a model that follows one cell at a time, and carry out its table as a weather model would, both by offsets and by place on the grid.

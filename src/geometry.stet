@@ -54,6 +54,8 @@ pub data Rect { columns: Span, rows: Span }
 
 pub fn Rect.has(self, column: Int, row: Int) -> Bool { @columns.has(column) and @rows.has(row) }
 
+pub fn Rect.first_cell(self) -> (Int, Int) { (@columns.start, @rows.start) }
+
 // Near enough to the largest grid that its area, and its border's, fit in an Int.
 pub fn Rect.is_in_range(self) -> Bool { @columns.is_in_range() and @rows.is_in_range() }
 

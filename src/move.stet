@@ -11,7 +11,7 @@ import ./split
 import ./transfer { Transfer, fills }
 
 // The data is cut by `longitude` and `latitude`, and is wanted in the patches and borders of `to`.
-// If it's in place, each rank's cells stay where they are on the grid unless a piece moves them.
+// If it's in place, each rank's array stays as it is wherever no piece is written.
 pub data Move { longitude: Cuts, latitude: Cuts, to: Layout, is_in_place: Bool = false }
   where longitude.cells == to.columns
     and latitude.cells == to.rows
@@ -68,7 +68,17 @@ pub spec fn Move.is_due(self, piece: Transfer) -> Bool {
 
 // Whether this is a piece, and one that's left if the move is in place.
 pub spec fn Move.is_needed(self, piece: Transfer) -> Bool {
-  @is_due(piece) and (not @is_in_place or piece.from != piece.to or piece.laps != 0)
+  @is_due(piece)
+    and (not @is_in_place or piece.from != piece.to or piece.laps != 0 or @shifts(piece.to))
+}
+
+// Whether the cells that a rank keeps have other offsets in its new patch.
+spec fn Move.shifts(self, rank: Int) -> Bool {
+  if not @has_sender(rank) or not @to.has_rank(rank) { return false }
+
+  source = @source(rank)
+  target = split.patch(@to, rank)
+  source.columns.start != target.columns.start or source.rows.start != target.rows.start
 }
 
 // By receiver, then first row, then the first column where they're placed.
@@ -92,9 +102,15 @@ spec fn Move.comes_next(self, piece: Transfer) -> Bool {
   every hand_over(earlier, _) returned _ { @precedes(earlier, piece) }
 }
 
-// A rank that meets itself around the globe still has to copy those cells into its border.
+// A rank that meets itself around the globe still has to copy those cells into its border. One
+// whose patch starts at another cell afterwards has to copy what it keeps to other offsets.
 fn Move.leaves_out(self, piece: Transfer) -> Bool {
-  @is_in_place and piece.from == piece.to and piece.laps == 0
+  require @has_sender(piece.from), @to.has_rank(piece.to)
+
+  @is_in_place
+    and piece.from == piece.to
+    and piece.laps == 0
+    and @source(piece.from).first_cell() == split.patch(@to, piece.to).first_cell()
 }
 
 // A rank's new patch with its border, which may go past the poles.
