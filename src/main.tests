@@ -140,6 +140,7 @@ test "sweep lists and counts the old module's faults" with scenarios {
       Layouts that divide evenly: 2, of which 0 changed needlessly
       Most uneven old load: +128.6%, in 3x7 1x4 --border 1
       Most cells missing from old borders: 28, in 3x7 1x4 --border 2
+      Heaviest new load: +14.3%, in 3x7 1x4 --border 1
       The new formulas pass.
       """,
   )
@@ -159,6 +160,7 @@ test "a sweep names the first of the loads that tie" with scenarios {
 
       Layouts that divide evenly: 12, of which 0 changed needlessly
       Most uneven old load: +37.0%, in 96x73 12x10 --border 1
+      Heaviest new load: +11.1%, in 96x72 12x10 --border 1
       The new formulas pass.
       """,
   )
@@ -177,6 +179,7 @@ test "a sweep names the first of the loads that tie" with scenarios {
 
       Layouts that divide evenly: 0, of which 0 changed needlessly
       Most uneven old load: +47.1%, in 8x17 1x5 --border 1
+      Heaviest new load: +17.6%, in 8x17 1x5 --border 1
       The new formulas pass.
       """,
   )
@@ -193,6 +196,7 @@ test "a sweep names the first of the loads that tie" with scenarios {
 
       Layouts that divide evenly: 0, of which 0 changed needlessly
       Most uneven old load: +80.0%, in 5x8 3x1 --border 1
+      Heaviest new load: +20.0%, in 5x8 3x1 --border 1
       The new formulas pass.
       """,
   )
@@ -211,6 +215,7 @@ test "the first of a tie is the first as written, and not the smallest" with sce
 
       Layouts that divide evenly: 0, of which 0 changed needlessly
       Most uneven old load: +47.1%, in 12x17 1x5 --border 1
+      Heaviest new load: +17.6%, in 12x17 1x5 --border 1
       The new formulas pass.
       """,
   )
@@ -230,6 +235,7 @@ test "the first of a tie is the first as written, and not the smallest" with sce
       Layouts that divide evenly: 0, of which 0 changed needlessly
       Most uneven old load: +147.1%, in 12x17 3x6 --border 3
       Most cells missing from old borders: 240, in 12x17 3x6 --border 3
+      Heaviest new load: +5.9%, in 12x17 3x6 --border 3
       The new formulas pass.
       """,
   )
@@ -250,6 +256,7 @@ test "loads that only print alike don't tie" with scenarios {
 
       Layouts that divide evenly: 0, of which 0 changed needlessly
       Most uneven old load: +5.9%, in 360x304 8x7 --border 1
+      Heaviest new load: +2.4%, in 360x205 8x7 --border 1
       The new formulas pass.
       """,
   )
@@ -270,6 +277,65 @@ test "a sweep names the first of the layouts that miss the most cells" with scen
 
       Layouts that divide evenly: 1, of which 0 changed needlessly
       Most cells missing from old borders: 48, in 6x9 1x4 --border 3
+      Heaviest new load: +33.3%, in 6x9 1x4 --border 3
+      The new formulas pass.
+      """,
+  )
+}
+
+// One band of patches has 2 rows, and the other 179 have 1.
+test "a sweep names a heavy new load, though it isn't called uneven" with scenarios {
+  expect_output(
+    "sweep --columns 360 --rows 181 --across 8 --down 180 --border 1 --list",
+    """
+      layouts, of 1, with   old  new
+      uneven loads            0    0
+      missing border cells    0    0
+      stray border cells      0    0
+      unmatched messages      0    0
+      wrong owners            0    0
+
+      Layouts that divide evenly: 0, of which 0 changed needlessly
+      Heaviest new load: +98.9%, in 360x181 8x180 --border 1
+      The new formulas pass.
+      """,
+  )
+}
+
+test "the heaviest new load needn't be where the old one is" with scenarios {
+  expect_output(
+    "sweep --columns 12,8 --rows 17 --across 1 --down 6,4,20 --border 3,1",
+    """
+      layouts, of 8, with   old  new
+      uneven loads            4    0
+      missing border cells    2    0
+      stray border cells      0    0
+      unmatched messages      0    0
+      wrong owners            0    0
+
+      Skipped for having too many patches: 4
+      Layouts that divide evenly: 0, of which 0 changed needlessly
+      Most uneven old load: +147.1%, in 12x17 1x6 --border 3
+      Most cells missing from old borders: 144, in 12x17 1x6 --border 3
+      Heaviest new load: +17.6%, in 12x17 1x4 --border 3
+      The new formulas pass.
+      """,
+  )
+}
+
+test "a sweep names no new load if all that it compares divide evenly" with scenarios {
+  expect_output(
+    "sweep --columns 12 --rows 6 --across 3 --down 2,7 --border 1",
+    """
+      layouts, of 1, with   old  new
+      uneven loads            0    0
+      missing border cells    0    0
+      stray border cells      0    0
+      unmatched messages      0    0
+      wrong owners            0    0
+
+      Skipped for having too many patches: 1
+      Layouts that divide evenly: 1, of which 0 changed needlessly
       The new formulas pass.
       """,
   )

@@ -8,6 +8,7 @@ has() { grep -Eq "$1" out || { echo "no line matches: $1"; cat out; exit 1; }; }
 has '^layouts, of 1,008, with'
 has '^uneven loads +656 +0$'
 has '^missing border cells +168 +0$'
+has '^Heaviest new load: \+81\.7%, in 360x72 16x64 --border 1$'
 
 # Every layout up to 8x8: 36 ways to cut the columns, 36 for the rows, and 6 borders.
 "$PROGRAM" sweep --columns 1:8 --rows 1:8 --across 1:8 --down 1:8 --border 0:4,9 > out
