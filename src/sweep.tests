@@ -1,7 +1,7 @@
 import ./comparison { Load }
 import ./exchange { Exchange }
 import ./formulas { New, Old }
-import ./helpers { Faulty }
+import ./helpers { Faulty, Small }
 import ./layout { Count }
 import ./ownership { Ownership }
 
@@ -60,6 +60,47 @@ test "a sweep names the first of its worst layouts" (
   expect named(summary, "Most cells missing from old") == shortest.map(one => "{one.layout}")
 }
 
+// Few sizes, so that layouts often tie or divide evenly.
+type Few = Int where 1 <= it <= 6
+data Tiny { columns: Few, rows: Few, across: Few, down: Few, has_border: Bool }
+type TinyLayouts = List<Tiny> where 1 <= it.size <= 6
+
+fn Tiny.layout(self) -> Layout {
+  Small {
+    columns: @columns,
+    rows: @rows,
+    across: @across,
+    down: @down,
+    border: Int(@has_border),
+  }.layout()
+}
+
+// The heaviest new patch has a leftover column and a leftover row, if there are any.
+fn new_load(layout: Layout) -> (Int, Int) {
+  width = layout.columns.ceil_div(layout.across)
+  height = layout.rows.ceil_div(layout.down)
+  (width * layout.across * height * layout.down, layout.columns * layout.rows)
+}
+
+test "a sweep ends by naming the first of its heaviest new loads, unless none is over its share" (
+  drawn: TinyLayouts,
+) {
+  layouts = drawn.map(tiny => tiny.layout())
+  heaviest = layouts.first_where(a => layouts.all(b => {
+    new_load(a).0 * new_load(b).1 >= new_load(b).0 * new_load(a).1
+  })) else panic("one is the heaviest")
+
+  text = summary_of(layouts).describe()
+  (above, below) = new_load(heaviest)
+  if above == below {
+    expect not text.contains("Heaviest")
+  } else {
+    excess = (100.0 * F64(above - below) / F64(below)).to_fixed(1)
+    expect text.lines().last_items(2)
+      == ["Heaviest new load: +{excess}%, in {heaviest}", "The new formulas pass."]
+  }
+}
+
 test "a layout whose loads are as even as they can be is never the most uneven" {
   even = Layout { columns: 1, rows: 5, across: 1, down: 4, border: 0 }  // +60%
   uneven = Layout { ..even, rows: 42 }                                  // +14.3%
@@ -100,10 +141,22 @@ test "on the largest grids, one cell decides between two loads" {
   summary.add(second)
 
   worst = if extra_cells > 0 { second } else { first }
-  expect named(summary, each("Most uneven old", "Most uneven new")) == "{worst.layout}"
+  expect named(summary, each("Most uneven old", "Most uneven new", "Heaviest new"))
+    == "{worst.layout}"
 }
 
 const ring = Layout { columns: 13, rows: 2, across: 3, down: 1, border: 1 }
+
+// Only faulty formulas can overload a patch of such a grid.
+test "a layout that divides evenly competes for the heaviest new load, unless they all do" {
+  even = Layout { ..ring, columns: 12 }
+  var summary = Summary.new()
+  summary.add(Comparison.of(Faulty.wide_patch, even))
+  expect named(summary, "Heaviest new") is none
+
+  summary.add(Comparison.of(New {}, ring))
+  expect named(summary, "Heaviest new") == "{even}"
+}
 
 test "a layout's line names each fault of the new formulas" {
   (faulty, faults) = each(
@@ -140,6 +193,7 @@ test "a summary counts the new formulas' faults apart from the old, and names th
     Most cells missing from old borders: 8, in 5x2 3x1 --border 2
     Most uneven new load: +61.5%, in 13x3 3x1 --border 1
     Most cells missing from new borders: 4, in 13x2 3x1 --border 1
+    Heaviest new load: +61.5%, in 13x3 3x1 --border 1
     The new formulas FAIL.
     """
 }
