@@ -10,7 +10,7 @@ None.
 4. A patch receives every cell of its border exactly once, from that cell's owner, however thin the patches are.
 5. No patch is more than one row taller, or one column wider, than another.
 6. A comparison never hides a fault, and never reports one that isn't there.
-7. No layout of a sweep is worse than the one that it names as the worst, and none before that one is as bad. This goes for missing border cells, and for loads, where only layouts with uneven loads compete.
+7. No layout of a sweep is worse than the one that it names as the worst, and none before that one is as bad. This goes for missing border cells, for the most uneven load, where only layouts with uneven loads compete, and for the heaviest new load, where every compared layout does.
 8. After a move, every TO patch and its border hold each of their cells exactly once, from the rank that had it, and nothing is written elsewhere. With `--in-place`, that counts the cells that the rank already has at the same place and the same offsets, so they end up right whether a model goes by offsets or by place on the grid.
 9. Any two ranks are told of the same pieces between them, in the same order, so a model needs no tags for them.
 10. With FROM equal to TO, and without `--old`, the pieces are each patch itself and exactly the messages of `borders`. `--in-place` leaves just those messages. With FROM equal to TO and `--old --border 0`, nothing travels on a grid that divides evenly.

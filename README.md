@@ -18,6 +18,7 @@ Build it with `stet build -o tmp/gridsplit`, which needs a C compiler. Keep the 
     Layouts that divide evenly: 176, of which 0 changed needlessly
     Most uneven old load: +2994.5%, in 360x91 16x48 --border 1
     Most cells missing from old borders: 112,632, in 360x72 16x64 --border 3
+    Heaviest new load: +81.7%, in 360x72 16x64 --border 1
     The new formulas pass.
 
 A layout is a grid (columns x rows), its patches (across x down) and a border's width, which is 1 unless you give it.
@@ -36,6 +37,8 @@ A layout is a grid (columns x rows), its patches (across x down) and a border's 
 | Make the table of a border exchange, for a model that updates in place | `tmp/gridsplit move 360x181 8x12 8x12 --in-place --table` |
 
 Columns, rows and ranks count from 0, ranks go row by row, and `4:7` includes both ends. Loads are *uneven* if patches differ by more than one row or column, and a percentage is the heaviest patch's excess over an even share. A *stray* cell arrives twice, outside the border, or not from its owner.
+
+Thin patches can carry a heavy load without being uneven, since one row more may nearly double them. So a sweep also names its *heaviest new load*, out of every layout that it compares, and the first of a tie. It leaves that line out if they all divide evenly. The line doesn't affect the verdict.
 
 It exits with 1 if the new formulas fail a comparison, and with 2 for a wrong command line. The old module's faults don't affect that.
 
@@ -88,7 +91,7 @@ A *piece* is the whole rectangle that one FROM patch gives to one TO patch and i
 
 These start from the formulas' answers. The few lines that fetch those are only tested.
 
-**A sweep** compares each layout that it comes to, unless the other commands would refuse it, and counts it once under each fault that it has. Of those with uneven loads, none has a greater load than the one that's picked as the worst, and none before that one has as great a load. Loads are compared exactly. The same goes for missing border cells. It compares only sizes from its lists, but reading those lists, and taking every combination once and in order, are only tested.
+**A sweep** compares each layout that it comes to, unless the other commands would refuse it, and counts it once under each fault that it has. Of those with uneven loads, none has a greater load than the one that's picked as the worst, and none before that one has as great a load. Loads are compared exactly. The same goes for missing border cells, and for the heaviest new load, for which every compared layout competes. The count of those that divide evenly is right. It compares only sizes from its lists, but reading those lists, and taking every combination once and in order, are only tested.
 
 **A move,** from the new formulas' patches:
 - Every TO patch and its border get each of their cells exactly once, from the rank that had it, and nothing is written elsewhere. With `--in-place`, that counts the cells that are already there.
@@ -115,4 +118,4 @@ Nothing is proved about the C module. Each of its answers is checked to be small
 Before `move --old` prints anything, it checks that the module's patches line up in rows and columns, and hold each cell exactly once. If they don't, it stops with 101. With `--rank` it checks only that rank's patch, those that it receives from, and their neighbors.
 
 ## What's only tested
-Besides what's named above: the text of the reports, including percentages and the sweep's worst layouts, a sweep's counts of skipped and evenly dividing layouts, and all else that `split`, `owner` and `borders` print, such as areas and the old answers. The tests run the real C code, set the checks against counts of single cells, and plant wrong patches, owners and lists for the checks to find and the reports to show. They set a move's pieces and totals against a model that follows one cell at a time, and carry out its table as a weather model would, both by offsets and by place on the grid.
+Besides what's named above: the text of the reports, including percentages and the lines that name a sweep's worst and heaviest layouts, a sweep's count of skipped layouts, and all else that `split`, `owner` and `borders` print, such as areas and the old answers. The tests run the real C code, set the checks against counts of single cells, and plant wrong patches, owners and lists for the checks to find and the reports to show. They set a move's pieces and totals against a model that follows one cell at a time, and carry out its table as a weather model would, both by offsets and by place on the grid.

@@ -15,8 +15,18 @@ type Tally {
     (@layouts_with.get(fault) else 0)
       == min(@trials.count(trial => trial.audit.shows(fault)), Int.max_value())
   }
-  claim is_first_worst(@most_overloaded, @trials, :uneven_load, has_greater_load)
-  claim is_first_worst(@most_missing, @trials, :missing_cells, misses_more)
+  claim is_first_worst(
+    @most_overloaded,
+    @trials,
+    trial => trial.audit.has(:uneven_load),
+    has_greater_load,
+  )
+  claim is_first_worst(
+    @most_missing,
+    @trials,
+    trial => trial.audit.has(:missing_cells),
+    misses_more,
+  )
 
 fn Tally.add(edit self, trial: Trial) {
   claim @trials == old @trials + [trial]
@@ -77,9 +87,12 @@ pub type Summary {
   failures: Int = 0,
   before: Tally = Tally {},
   now: Tally = Tally {},
+  heaviest_now: Trial? = none,  // whether or not its loads are called uneven
 }
   claim 0 <= @failures
   claim @before.trials.size == @compared and @now.trials.size == @compared
+  claim @even_grids == @now.trials.count(trial => trial.layout.divides_evenly())
+  claim is_first_worst(@heaviest_now, @now.trials, _ => true, has_greater_load)
 
 pub fn Summary.new() -> Summary {
   claim result.passes() and result.compared == 0
@@ -102,7 +115,18 @@ pub fn Summary.add(edit self, found: Comparison) {
   if found.has_needless_change() { @needless_changes += 1 }
   if not found.passes() { @failures += 1 }
   @before.add(Trial { layout: found.layout, audit: found.before })
-  @now.add(Trial { layout: found.layout, audit: found.now })
+
+  trial = Trial { layout: found.layout, audit: found.now }
+  if @heaviest_now is not some(heaviest) or trial.outweighs(heaviest) {
+    // What outweighs the heaviest so far outweighs them all.
+    prove every earlier in @now.trials { has_greater_load(trial, earlier) } by {
+      loads_are_ordered(trial, @heaviest_now else trial, earlier)
+    }
+
+    @heaviest_now = trial
+  }
+
+  @now.add(trial)
 }
 
 pub fn Summary.describe(self) -> Text {
@@ -115,7 +139,12 @@ pub fn Summary.describe(self) -> Text {
 
   text += "Layouts that divide evenly: {@even_grids.with_commas()}, "
   text += "of which {@needless_changes.with_commas()} changed needlessly\n"
-  text + @before.worst_cases("old") + @now.worst_cases("new") + report.verdict(@passes())
+  text += @before.worst_cases("old") + @now.worst_cases("new")
+  if @even_grids < @compared and @heaviest_now is some(Trial { layout, audit }) {
+    text += "Heaviest new load: {report.percent(report.overload(layout, audit))}, in {layout}\n"
+  }
+
+  text + report.verdict(@passes())
 }
 
 fn findings(layout: Layout, audit: Audit) -> Text {

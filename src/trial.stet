@@ -1,6 +1,6 @@
 // Ranks the layouts of a sweep, from better to worse.
 import big
-import ./comparison { Audit, Fault }
+import ./comparison { Audit }
 import ./layout { Layout }
 
 // A layout, and what one set of formulas made of it.
@@ -28,22 +28,22 @@ pub spec fn misses_more(a: Trial, b: Trial) -> Bool {
   a.audit.exchange.missing > b.audit.exchange.missing
 }
 
-// Of the trials that have this fault, none is worse than the named one, and none before it is as
-// bad. One is named unless none has the fault.
+// Of the trials that compete, none is worse than the named one, and none before it is as bad. One
+// is named unless none competes.
 pub spec fn is_first_worst(
   named: Trial?,
   trials: [Trial],
-  fault: Fault,
+  competes: fn(Trial) -> Bool,
   is_worse: fn(Trial, Trial) -> Bool,
 ) -> Bool {
-  worst = named else return every trial in trials { not trial.audit.has(fault) }
-  worst.audit.has(fault)
+  worst = named else return every trial in trials { not competes(trial) }
+  competes(worst)
     and (every trial in trials {
-      if trial.audit.has(fault) { not is_worse(trial, worst) }
+      if competes(trial) { not is_worse(trial, worst) }
     })
     and any at in 0..trials.size {
       trials[at] == worst and every trial in trials[..at] {
-        if trial.audit.has(fault) { is_worse(worst, trial) }
+        if competes(trial) { is_worse(worst, trial) }
       }
     }
 }
