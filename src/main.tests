@@ -2,8 +2,11 @@
 import sim
 import tasks
 import server/scenarios { CommandResult, run_command }
-import ./helpers { rect }
+import ./formulas { Formulas }
+import ./geometry { Rect, Span }
+import ./helpers { Faulty, rect }
 import ./legacy { Legacy }
+import ./transfer { Transfer }
 
 fn expect_output(arguments: Str, lines: Str) {
   scenarios.run(main, autostart: false, () => {
@@ -121,6 +124,40 @@ test "an even grid whose old patches are different exits with 1" with scenarios 
     expect result.exit_code == 1
     expect result.stdout.ends_with("so it shouldn't change.\nThe new formulas FAIL.\n")
   })
+}
+
+// Stands in for the C module, which has no such fault today.
+data FaultyModule { faulty: Faulty }
+
+FaultyModule is Legacy {
+  fn patch(self, layout: Layout, rank: Int) -> Rect { @faulty.patch(layout, rank) }
+
+  fn owners(self, layout: Layout, columns: Span, row: Int) -> List<Int> {
+    @faulty.owners(layout, columns, row)
+  }
+
+  fn sends(self, layout: Layout, rank: Int) -> List<Transfer> { @faulty.sends(layout, rank) }
+
+  fn receives(self, layout: Layout, rank: Int) -> List<Transfer> { @faulty.receives(layout, rank) }
+}
+
+test "an old module that drops a send, or doubles a receive, doesn't fail the new formulas" {
+  (faulty, columns) = each((Faulty.lost_send, 8), (Faulty.repeated_receive, 12))
+  command = each(
+    Command.compare(Pair { x: columns, y: 4 }, Pair { x: 2, y: 2 }, Compare {}),
+    Command.sweep(Sweep {
+      columns: preset_counts("{columns}"),
+      rows: preset_counts("4"),
+      across: preset_counts("2"),
+      down: preset_counts("2"),
+      border: preset("1"),
+      list: false,
+    }),
+  )
+
+  with Legacy = FaultyModule { faulty } { expect run(command) == 0 }
+  expect Console.print.calls.size == 1
+  expect Console.print.calls[0].args.t.ends_with("\nThe new formulas pass.")
 }
 
 test "sweep lists and counts the old module's faults" with scenarios {
