@@ -188,5 +188,14 @@ pub fn Comparison.passes(self) -> Bool {
     result == every fault: Fault { not @now.shows(fault) }
   }
 
+  // Nor, if they keep the boundaries, for any fault in the old border lists.
+  claim every old_fault: Fault {
+    if @before.shows(old_fault) and old_fault is not :uneven_load | :wrong_owners {
+      if @changed_patches <= 0 {
+        result == every fault: Fault { not @now.shows(fault) }
+      }
+    }
+  }
+
   @now.faults().is_empty() and not @has_needless_change()
 }

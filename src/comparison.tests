@@ -1,6 +1,8 @@
+import sim
 import ./formulas { New }
 import ./geometry { Patch, Span }
 import ./helpers { Faulty, Small, rect }
+import ./legacy { Legacy }
 import ./transfer { Transfer }
 
 test "the new formulas pass, and never make the heaviest patch heavier" (small: Small) {
@@ -121,4 +123,77 @@ test "any change to one list of an even grid is needless, even to its order" {
   altered = Altered { rank: each(0..9), is_in_sends: each(true, false), change: each(Change.all) }
   found = Comparison.of(altered, layout)
   expect found.changed_lists == 1 and found.has_needless_change() and not found.passes()
+}
+
+type Damage = dropped | doubled | misaddressed | taller | on_another_lap
+type End = sender | receiver | both
+
+// Stands in for the C module, with one message wrong at one end or at both.
+data DamagedModule { message: Transfer, damage: Damage, end: End }
+
+fn DamagedModule.apply(self, take messages: List<Transfer>) -> List<Transfer> {
+  var damaged = messages
+  at = damaged.find(@message) else return damaged
+  match @damage {
+    :dropped => _ = damaged.remove(at)
+    :doubled => damaged.push(@message)
+    :misaddressed => damaged[at].to += 1
+    :taller => damaged[at].cells.rows.end += 1
+    :on_another_lap => damaged[at].laps += 1
+  }
+
+  damaged
+}
+
+DamagedModule is Legacy {
+  fn patch(self, layout: Layout, rank: Int) -> Rect { New {}.patch(layout, rank) }
+
+  fn owners(self, layout: Layout, columns: Span, row: Int) -> List<Int> {
+    New {}.owners(layout, columns, row)
+  }
+
+  fn sends(self, layout: Layout, rank: Int) -> List<Transfer> {
+    messages = New {}.sends(layout, rank)
+    if @end is :receiver { messages } else { @apply(messages) }
+  }
+
+  fn receives(self, layout: Layout, rank: Int) -> List<Transfer> {
+    messages = New {}.receives(layout, rank)
+    if @end is :sender { messages } else { @apply(messages) }
+  }
+}
+
+type Few = Int where 1 <= it <= 3
+data Even { width: Few, height: Few, across: Few, down: Few, border: Few }
+
+fn Even.layout(self) -> Layout {
+  Layout {
+    columns: @width * @across,
+    rows: @height * @down,
+    across: @across,
+    down: @down,
+    border: @border,
+  }
+}
+
+test "no fault in the old lists fails the new formulas, or excuses a moved boundary" (
+  even: Even,
+  damage: Damage,
+  end: End,
+) {
+  layout = even.layout()
+  message = sim.one_of(New {}.sends(layout, Sim.below(layout.patch_count())))
+  with Legacy = DamagedModule { message, damage, end } {
+    found = Comparison.of(New {}, layout)
+    expect found.changed_lists > 0 and not found.before.faults().is_empty()
+    expect found.passes() and not found.has_needless_change()
+    expect not Comparison { ..found, changed_patches: 1 }.passes()
+  }
+}
+
+test "a fault in the old lookup doesn't excuse a changed list" {
+  Legacy.owners.answer_next(List.filled(ring.columns, 0))
+  found = Comparison.of(Altered { rank: 0, is_in_sends: true, change: :order }, ring)
+  expect found.before.faults() == [:wrong_owners] and found.now.faults().is_empty()
+  expect not found.passes()
 }
