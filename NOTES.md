@@ -15,6 +15,7 @@ None.
 9. Any two ranks are told of the same pieces between them, in the same order, so a model needs no tags for them.
 10. With FROM equal to TO, and without `--old`, the pieces are each patch itself and exactly the messages of `borders`. `--in-place` leaves just those messages. With FROM equal to TO and `--old --border 0`, nothing travels on a grid that divides evenly.
 11. `--in-place` never drops, changes or reorders a piece that travels.
+12. A fault in the old border lists never counts against the new formulas.
 
 ## Other rules
 - The faults in legacy/ stay as they are, since measuring them is the point.
@@ -26,7 +27,7 @@ None.
 - A patch that meets itself around the globe sends to itself.
 - A border may be 0 wide, which needs no messages. One that's wider than the globe goes around it again.
 - A direction that divides evenly keeps its old boundaries even if the other one doesn't.
-- A grid that divides evenly also keeps its old border lists, in order, unless they had gaps. Any other change to such a grid is "needless", and fails a comparison.
+- A grid that divides evenly also keeps its old border lists, in order, unless the old lists had a missing cell, a stray cell or an unmatched message, at any rank. Any other change to such a grid is "needless", and fails a comparison.
 - An option that takes a value is refused if it's given twice. A sweep takes several sizes as one list, as in `--rows 180,182`.
 - A sweep counts a number once even if a list repeats it. It goes by columns, then rows, across, down and border, each in the order written.
 - Two loads tie only when their heaviest patches hold exactly the same multiple of an even share. Otherwise the greater is worse, even if their percentages print alike.

@@ -40,7 +40,7 @@ Columns, rows and ranks count from 0, ranks go row by row, and `4:7` includes bo
 
 Thin patches can carry a heavy load without being uneven, since one row more may nearly double them. So a sweep also names its *heaviest new load*, out of every layout that it compares, and the first of a tie. It leaves that line out if they all divide evenly. The line doesn't affect the verdict.
 
-It exits with 1 if the new formulas fail a comparison, and with 2 for a wrong command line. The old module's faults don't affect that.
+It exits with 1 if the new formulas fail a comparison, and with 2 for a wrong command line. A fault in the old border lists never counts against the new formulas. But a moved boundary on a grid that divides evenly always fails, even if it's the old module that has it in the wrong place.
 
 Sizes, widths and the number of patches can be up to a billion, to fit the C module's ints. But nothing is refused for the time or the memory that it would take:
 - A comparison looks up every cell. A 1 km grid (43200x21601) on 262,144 processors takes 17 to 35 seconds, depending on the machine, and about 20 MB.
@@ -86,7 +86,7 @@ A *piece* is the whole rectangle that one FROM patch gives to one TO patch and i
 - Loads are called uneven exactly when two patches differ by more than one row or column, and the heaviest and lightest figures are right.
 - The figures for owners, and for needed, missing and stray border cells, are what counting the cells one by one would give. So each fault's figure is 0 exactly when there's no such cell.
 - Unmatched messages are 0 exactly when each rank lists only its own messages, and each is sent as often as it's awaited. Any other value of that figure is only tested.
-- A comparison passes exactly when these checks find no new fault and no change is counted as needless. On a grid that divides evenly, a moved boundary always counts, and so does a changed list if the old borders had no gaps. On other grids, no change counts. Finding changed border lists, and counting the cells that have another owner, are only tested.
+- A comparison passes exactly when these checks find no new fault and no change is counted as needless. On a grid that divides evenly, a moved boundary always counts, and a changed list counts exactly when the old lists had no missing cell, stray cell or unmatched message. On other grids, no change counts. Finding changed border lists, and counting the cells that have another owner, are only tested.
 - The command exits with 1 if any comparison fails, and with 0 if none does.
 
 These start from the formulas' answers. The few lines that fetch those are only tested.
@@ -118,4 +118,4 @@ Nothing is proved about the C module. Each of its answers is checked to be small
 Before `move --old` prints anything, it checks that the module's patches line up in rows and columns, and hold each cell exactly once. If they don't, it stops with 101. With `--rank` it checks only that rank's patch, those that it receives from, and their neighbors.
 
 ## What's only tested
-Besides what's named above: the text of the reports, including percentages and the lines that name a sweep's worst and heaviest layouts, a sweep's count of skipped layouts, and all else that `split`, `owner` and `borders` print, such as areas and the old answers. The tests run the real C code, set the checks against counts of single cells, and plant wrong patches, owners and lists for the checks to find and the reports to show. They set a move's pieces and totals against a model that follows one cell at a time, and carry out its table as a weather model would, both by offsets and by place on the grid.
+Besides what's named above: the text of the reports, including percentages and the lines that name a sweep's worst and heaviest layouts, a sweep's count of skipped layouts, and all else that `split`, `owner` and `borders` print, such as areas and the old answers. The tests run the real C code, set the checks against counts of single cells, and plant wrong patches, owners and lists for the checks to find and the reports to show, and faults in the old lists that mustn't change the verdict. They set a move's pieces and totals against a model that follows one cell at a time, and carry out its table as a weather model would, both by offsets and by place on the grid.

@@ -106,6 +106,10 @@ pub fn Audit.has(self, fault: Fault) -> Bool {
   }
 }
 
+fn Audit.has_faulty_lists(self) -> Bool {
+  @has(:missing_cells) or @has(:stray_cells) or @has(:unmatched_messages)
+}
+
 pub fn Audit.faults(self) -> List<Fault> {
   claim every fault: Fault { result.count_of(fault) == Int(@shows(fault)) }
 
@@ -167,10 +171,10 @@ pub fn Comparison.of<F: Formulas>(replacement: F, layout: Layout) -> Comparison 
   }
 }
 
-// A grid that divides evenly has to keep its patches, and its border lists too if they were whole.
+// A grid that divides evenly has to keep its patches, and its border lists too if they were right.
 pub fn Comparison.has_needless_change(self) -> Bool {
   @layout.divides_evenly()
-    and (@changed_patches > 0 or (@changed_lists > 0 and not @before.has(:missing_cells)))
+    and (@changed_patches > 0 or (@changed_lists > 0 and not @before.has_faulty_lists()))
 }
 
 // Only the replacement is judged. The old module's faults are expected.
@@ -178,9 +182,13 @@ pub fn Comparison.passes(self) -> Bool {
   claim result == (not @has_needless_change() and every fault: Fault { not @now.shows(fault) })
 
   // Nobody is told to adopt formulas that move a boundary of a grid that divides evenly, or that
-  // change its lists when no border had a gap.
+  // change its lists when they had no missing cell, stray cell or unmatched message.
   claim if result and @layout.columns % @layout.across == 0 and @layout.rows % @layout.down == 0 {
-    @changed_patches <= 0 and (@changed_lists <= 0 or @before.exchange.missing > 0)
+    @changed_patches <= 0
+      and (@changed_lists <= 0
+        or @before.exchange.missing > 0
+        or @before.exchange.stray > 0
+        or @before.exchange.unmatched > 0)
   }
 
   // Nor are faultless formulas turned down for changing a grid that doesn't divide evenly.
