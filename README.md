@@ -40,7 +40,9 @@ Columns, rows and ranks count from 0, ranks go row by row, and `4:7` includes bo
 
 Thin patches can carry a heavy load without being uneven, since one row more may nearly double them. So a sweep also names its *heaviest new load*, out of every layout that it compares, and the first of a tie. It leaves that line out if they all divide evenly. The line doesn't affect the verdict.
 
-It exits with 1 if the new formulas fail a comparison, and with 2 for a wrong command line. A fault in the old border lists never counts against the new formulas. But a moved boundary on a grid that divides evenly always fails, even if it's the old module that has it in the wrong place.
+It exits with 1 if the new formulas fail a comparison. A fault in the old border lists never counts against the new formulas. But a moved boundary on a grid that divides evenly always fails, even if it's the old module that has it in the wrong place.
+
+It exits with 2 for a wrong command line. That code can also mean that the old module couldn't start, which stops every command, even `--help`, so read the message. The module needs the folder gridsplit.foreign, and it runs in a sandbox that needs support from the kernel. It won't start where the kernel can't limit which files it uses, as under gVisor.
 
 Sizes, widths and the number of patches can be up to a billion, to fit the C module's ints. But nothing is refused for the time or the memory that it would take:
 - A comparison looks up every cell. A 1 km grid (43200x21601) on 262,144 processors takes 17 to 35 seconds, depending on the machine, and about 20 MB.

@@ -53,3 +53,11 @@ has '^Pieces: 2,000,000, traveling: 0$'
 # A border exchange on the 1 km grid. Each patch has 8 neighbors, or 5 at a pole.
 "$PROGRAM" move 43200x21601 512x512 512x512 --in-place > out
 has '^Pieces: 2,094,080, traveling: 2,094,080$'
+
+# Without its folder the old module can't start, and that has the code of a wrong command line.
+mkdir alone
+cp "$PROGRAM" alone/gridsplit
+code=0
+alone/gridsplit --help > out 2>&1 || code=$?
+has "the foreign module src/legacy can't start"
+[ "$code" -eq 2 ]
