@@ -126,6 +126,7 @@ proof fn Move.has_one_holder(self, column: Int, row: Int) {
   prove every sender in 0..@sender_count() {
     @source(sender).has(column, row) == (@x(sender, 0) == x and @y(sender) == y)
   } by {
+    // Its edges are the boundaries at its own indexes.
     @lies_at_its_indexes(sender, 0)
   }
 }
