@@ -143,18 +143,12 @@ FaultyModule is Legacy {
 
 test "an old module that drops a send, or doubles a receive, doesn't fail the new formulas" {
   (faulty, columns) = each((Faulty.lost_send, 8), (Faulty.repeated_receive, 12))
-  command = each(
-    Command.compare(Pair { x: columns, y: 4 }, Pair { x: 2, y: 2 }, Compare {}),
-    Command.sweep(Sweep {
-      columns: preset_counts("{columns}"),
-      rows: preset_counts("4"),
-      across: preset_counts("2"),
-      down: preset_counts("2"),
-      border: preset("1"),
-      list: false,
-    }),
+  arguments = each(
+    "compare {columns}x4 2x2",
+    "sweep --columns {columns} --rows 4 --across 2 --down 2 --border 1",
   )
 
+  command = cli.parse<Command>("gridsplit", arguments.words().list())
   with Legacy = FaultyModule { faulty } { expect run(command) == 0 }
   expect Console.print.calls.size == 1
   expect Console.print.calls[0].args.t.ends_with("\nThe new formulas pass.")
