@@ -1,6 +1,4 @@
 // These run the real main, and the real C module, on a simulated machine.
-import sim
-import tasks
 import server/scenarios { CommandResult, run_command }
 import ./formulas { Formulas }
 import ./geometry { Rect, Span }
@@ -8,18 +6,24 @@ import ./helpers { Faulty, rect }
 import ./legacy { Legacy }
 import ./transfer { Transfer }
 
-fn expect_output(arguments: Str, lines: Str) {
+pub fn expect_output(arguments: Str, lines: Str) {
   scenarios.run(main, autostart: false, () => {
     expect run_command(arguments) == CommandResult { stdout: "{lines}\n" }
   })
 }
 
-fn expect_refusal(arguments: Str, message: Str) {
+pub fn expect_refusal(arguments: Str, message: Str) {
   scenarios.run(main, autostart: false, () => {
     result = run_command(arguments)
     expect result.exit_code == 2 and result.stdout == ""
     expect result.stderr.contains(message)
   })
+}
+
+// Runs a command without a simulated machine, so that a test can replace the C module, or expect a
+// panic. Returns the exit code.
+pub fn run_directly(arguments: Str) -> u8 {
+  run(cli.parse<Command>("gridsplit", arguments.words().list()))
 }
 
 test "split shows each patch beside the old one" with scenarios {
@@ -148,8 +152,7 @@ test "an old module that drops a send, or doubles a receive, doesn't fail the ne
     "sweep --columns {columns} --rows 4 --across 2 --down 2 --border 1",
   )
 
-  command = cli.parse<Command>("gridsplit", arguments.words().list())
-  with Legacy = FaultyModule { faulty } { expect run(command) == 0 }
+  with Legacy = FaultyModule { faulty } { expect run_directly(arguments) == 0 }
   expect Console.print.calls.size == 1
   expect Console.print.calls[0].args.t.ends_with("\nThe new formulas pass.")
 }
@@ -414,17 +417,6 @@ test "a layout or a cell that can't exist is refused" with scenarios {
     ("borders 4x11 2x3 6", "the rank must be from 0 to 5"),
     ("borders 4x11 2x3 -1 --old", "the rank must be from 0 to 5"),
     ("borders 4x11 2x3 0 --border -1", "--border"),
-    ("move 4x11 5x1 1x1", "grid can't fill"),
-    ("move 4x11 1x1 1x12", "grid can't fill"),
-    ("move 99999x99999 99999x99999 1x1", "more than 1,000,000,000 patches"),
-    ("move 99999x99999 1x1 99999x99999", "more than 1,000,000,000 patches"),
-    ("move 4x11 1x1 1x1 --border -1", "--border"),
-    ("move 4x11 1x1 1x1 --list --table", "--list and --table can't both be given"),
-    ("move 12x7 5x2 3x2 --rank 10", "the rank must be from 0 to 9"),
-    ("move 12x7 3x2 5x2 --rank 10 --table", "the rank must be from 0 to 9"),
-    ("move 12x7 5x2 3x2 --rank -1 --list", "the rank must be from 0 to 9"),
-    ("move 12x7 5x2 3x2 --rank 10 --in-place", "the rank must be from 0 to 9"),
-    ("move 4x11 1x1 1x1 --in-place --list --table", "--list and --table can't both be given"),
     ("sweep --rows 0:3", "--rows: must be at least 1"),
     ("sweep --rows 3:1", "rising ranges"),
     ("sweep --rows 1", "every layout has too many patches"),
@@ -490,382 +482,6 @@ test "a sweep's totals are those of every combination of its lists" (
   })
 }
 
-test "move's totals are exact past 2^63" with scenarios {
-  expect_output(
-    "move 1000000000x1000000000 1x1 1x5 --border 1000000000",
-    """
-      Pieces: 15, traveling: 12
-      Cells: 15,000,000,000,000,000,000, traveling: 12,000,000,000,000,000,000
-      Most cells sent: 12,000,000,000,000,000,000, by rank 0
-      Most cells received: 3,000,000,000,000,000,000, by rank 1
-      """,
-  )
-}
-
-test "move names no busiest rank if nothing travels" with scenarios {
-  expect_output("move 6x4 1x1 1x1", "Pieces: 3, traveling: 0\nCells: 32, traveling: 0")
-}
-
-test "move --list prints every piece, and then the totals" with scenarios {
-  expect_output(
-    "move 6x4 2x1 3x2 --list",
-    """
-      rank 1 to rank 0: columns 5, rows 0:2, placed at columns -1
-      rank 0 to rank 0: columns 0:2, rows 0:2
-      rank 0 to rank 1: columns 1:2, rows 0:2
-      rank 1 to rank 1: columns 3:4, rows 0:2
-      rank 1 to rank 2: columns 3:5, rows 0:2
-      rank 0 to rank 2: columns 0, rows 0:2, placed at columns 6
-      rank 1 to rank 3: columns 5, rows 1:3, placed at columns -1
-      rank 0 to rank 3: columns 0:2, rows 1:3
-      rank 0 to rank 4: columns 1:2, rows 1:3
-      rank 1 to rank 4: columns 3:4, rows 1:3
-      rank 1 to rank 5: columns 3:5, rows 1:3
-      rank 0 to rank 5: columns 0, rows 1:3, placed at columns 6
-      Pieces: 12, traveling: 10
-      Cells: 72, traveling: 57
-      Most cells sent: 30, by rank 1
-      Most cells received: 12, by rank 2
-      """,
-  )
-}
-
-test "move --table prints only its header and the pieces" with scenarios {
-  expect_output(
-    "move 5x3 2x1 1x2 --table",
-    """
-      sender,receiver,laps,column,row,width,height,from_column,from_row,to_column,to_row
-      1,0,-1,4,0,1,2,2,0,-1,0
-      0,0,0,0,0,2,2,0,0,0,0
-      1,0,0,2,0,3,2,0,0,2,0
-      0,0,1,0,0,1,2,0,0,5,0
-      1,1,-1,4,0,1,3,2,0,-1,-1
-      0,1,0,0,0,2,3,0,0,0,-1
-      1,1,0,2,0,3,3,0,0,2,-1
-      0,1,1,0,0,1,3,0,0,5,-1
-      """,
-  )
-}
-
-test "move --rank counts only that rank's pieces, and names no busiest rank" with scenarios {
-  expect_output("move 6x4 2x1 3x2 --rank 1", "Pieces: 7, traveling: 6\nCells: 42, traveling: 36")
-}
-
-test "move --rank takes a rank that's in only one layout" with scenarios {
-  expect_output(
-    "move 6x4 2x1 3x2 --rank 5 --list",
-    """
-      rank 1 to rank 5: columns 3:5, rows 1:3
-      rank 0 to rank 5: columns 0, rows 1:3, placed at columns 6
-      Pieces: 2, traveling: 2
-      Cells: 12, traveling: 12
-      """,
-  )
-
-  expect_output(
-    "move 6x4 3x2 2x1 --rank 5 --list",
-    """
-      rank 5 to rank 0: columns 5, rows 2:3, placed at columns -1
-      rank 5 to rank 1: columns 4:5, rows 2:3
-      Pieces: 2, traveling: 2
-      Cells: 6, traveling: 6
-      """,
-  )
-}
-
-test "move --old starts from the C module's patches" with scenarios {
-  expect_output(
-    "move 4x11 1x4 1x4 --old --border 0 --list",
-    """
-      rank 0 to rank 0: columns 0:3, rows 0:1
-      rank 1 to rank 1: columns 0:3, rows 2:3
-      rank 2 to rank 1: columns 0:3, rows 4
-      rank 2 to rank 2: columns 0:3, rows 5
-      rank 3 to rank 2: columns 0:3, rows 6:7
-      rank 3 to rank 3: columns 0:3, rows 8:10
-      Pieces: 6, traveling: 2
-      Cells: 44, traveling: 12
-      Most cells sent: 8, by rank 3
-      Most cells received: 8, by rank 2
-      """,
-  )
-}
-
-test "move --old counts the cells that change owner" with scenarios {
-  expect_output(
-    "move 360x181 8x64 8x64 --old --border 0",
-    """
-      Pieces: 832, traveling: 800
-      Cells: 65,160, traveling: 62,280
-      Most cells sent: 2,340, by rank 504
-      Most cells received: 135, by rank 24
-      """,
-  )
-}
-
-test "move --old moves nothing on a grid that divides evenly" with scenarios {
-  expect_output(
-    "move 12x6 3x2 3x2 --old --border 0",
-    """
-      Pieces: 6, traveling: 0
-      Cells: 72, traveling: 0
-      """,
-  )
-}
-
-test "move --table gives offsets from the old patch and the new one" with scenarios {
-  expect_output(
-    "move 7x5 4x2 2x2 --old --rank 3 --table",
-    """
-      sender,receiver,laps,column,row,width,height,from_column,from_row,to_column,to_row
-      3,0,-1,6,0,1,2,3,0,-1,0
-      3,0,0,3,0,1,2,0,0,3,0
-      3,1,0,3,0,4,2,0,0,0,0
-      3,2,-1,6,1,1,1,3,1,-1,-1
-      3,2,0,3,1,1,1,0,1,3,-1
-      2,3,0,2,1,1,1,0,1,-1,-1
-      3,3,0,3,1,4,1,0,1,0,-1
-      0,3,1,0,1,1,1,0,1,4,-1
-      6,3,0,2,2,1,3,0,0,-1,0
-      7,3,0,3,2,4,3,0,0,0,0
-      4,3,1,0,2,1,3,0,0,4,0
-      """,
-  )
-}
-
-test "move --rank reads only a few of a billion patches" with scenarios {
-  expect_output(
-    "move 1000000000x1000000000 40000x25000 30000x20000 --old --rank 599999999 --list",
-    """
-      rank 599999999 to rank 359970000: columns 999999999, rows 599960000:599999999, placed at columns -1
-      rank 599999999 to rank 359999999: columns 999975000:999999999, rows 599960000:599999999
-      rank 599999999 to rank 360000000: columns 999999999, rows 599999999, placed at columns -1
-      rank 599999999 to rank 360029999: columns 999975000:999999999, rows 599999999
-      rank 999959998 to rank 599999999: columns 999966665:999974999, rows 999949999:999959999
-      rank 999959999 to rank 599999999: columns 999975000:999999999, rows 999949999:999959999
-      rank 999920000 to rank 599999999: columns 0, rows 999949999:999959999, placed at columns 1000000000
-      rank 999999998 to rank 599999999: columns 999966665:999974999, rows 999960000:999999999
-      rank 999999999 to rank 599999999: columns 999975000:999999999, rows 999960000:999999999
-      rank 999960000 to rank 599999999: columns 0, rows 999960000:999999999, placed at columns 1000000000
-      Pieces: 10, traveling: 10
-      Cells: 2,666,898,337, traveling: 2,666,898,337
-      """,
-  )
-}
-
-test "move --in-place lists the pieces that are left, as they were" with scenarios {
-  expect_output(
-    "move 6x4 2x1 3x2 --in-place --list",
-    """
-      rank 1 to rank 0: columns 5, rows 0:2, placed at columns -1
-      rank 0 to rank 1: columns 1:2, rows 0:2
-      rank 1 to rank 1: columns 3:4, rows 0:2
-      rank 1 to rank 2: columns 3:5, rows 0:2
-      rank 0 to rank 2: columns 0, rows 0:2, placed at columns 6
-      rank 1 to rank 3: columns 5, rows 1:3, placed at columns -1
-      rank 0 to rank 3: columns 0:2, rows 1:3
-      rank 0 to rank 4: columns 1:2, rows 1:3
-      rank 1 to rank 4: columns 3:4, rows 1:3
-      rank 1 to rank 5: columns 3:5, rows 1:3
-      rank 0 to rank 5: columns 0, rows 1:3, placed at columns 6
-      Pieces: 11, traveling: 10
-      Cells: 63, traveling: 57
-      Most cells sent: 30, by rank 1
-      Most cells received: 12, by rank 2
-      """,
-  )
-}
-
-test "move --in-place makes a move to the same patches a border exchange" with scenarios {
-  expect_output(
-    "move 1440x721 24x30 24x30 --border 3 --in-place",
-    """
-      Pieces: 5,616, traveling: 5,616
-      Cells: 379,440, traveling: 379,440
-      Most cells sent: 540, by rank 24
-      Most cells received: 540, by rank 24
-      """,
-  )
-}
-
-test "move --in-place keeps the offsets in a rank's table" with scenarios {
-  expect_output(
-    "move 12x6 3x2 3x2 --in-place --rank 3 --table",
-    """
-      sender,receiver,laps,column,row,width,height,from_column,from_row,to_column,to_row
-      3,0,0,0,3,4,1,0,0,0,3
-      3,1,0,3,3,1,1,3,0,-1,3
-      3,2,1,0,3,1,1,0,0,4,3
-      2,3,-1,11,2,1,1,3,2,-1,-1
-      0,3,0,0,2,4,1,0,2,0,-1
-      1,3,0,4,2,1,1,0,2,4,-1
-      5,3,-1,11,3,1,3,3,0,-1,0
-      4,3,0,4,3,1,3,0,0,4,0
-      3,4,0,3,3,1,3,3,0,-1,0
-      3,5,1,0,3,1,3,0,0,4,0
-      """,
-  )
-}
-
-test "move --in-place works from the C module's patches" with scenarios {
-  expect_output(
-    "move 4x11 1x4 1x4 --old --border 0 --in-place --list",
-    """
-      rank 2 to rank 1: columns 0:3, rows 4
-      rank 2 to rank 2: columns 0:3, rows 5
-      rank 3 to rank 2: columns 0:3, rows 6:7
-      rank 3 to rank 3: columns 0:3, rows 8:10
-      Pieces: 4, traveling: 2
-      Cells: 28, traveling: 12
-      Most cells sent: 8, by rank 3
-      Most cells received: 8, by rank 2
-      """,
-  )
-}
-
-test "move --in-place has totals of 0 if no piece is left" with scenarios {
-  expect_output(
-    "move 12x6 3x2 3x2 --old --border 0 --in-place",
-    """
-      Pieces: 0, traveling: 0
-      Cells: 0, traveling: 0
-      """,
-  )
-}
-
-test "move --in-place prints only the table's header if no piece is left" with scenarios {
-  expect_output(
-    "move 12x6 3x2 3x2 --old --border 0 --in-place --table",
-    """
-      sender,receiver,laps,column,row,width,height,from_column,from_row,to_column,to_row
-      """,
-  )
-}
-
-test "move --in-place works for one rank of the C module's patches" with scenarios {
-  expect_output(
-    "move 12x7 4x2 3x2 --old --in-place --rank 1 --list",
-    """
-      rank 1 to rank 0: columns 3:4, rows 0:2
-      rank 1 to rank 1: columns 3:5, rows 0:2
-      rank 2 to rank 1: columns 6:8, rows 0:2
-      rank 5 to rank 1: columns 3:5, rows 3
-      rank 6 to rank 1: columns 6:8, rows 3
-      rank 1 to rank 3: columns 3:4, rows 2
-      rank 1 to rank 4: columns 3:5, rows 2
-      Pieces: 7, traveling: 6
-      Cells: 35, traveling: 26
-      """,
-  )
-}
-
-test "move --in-place finds one rank's pieces among a billion patches" with scenarios {
-  expect_output(
-    "move 1000000000x1000000000 40000x25000 40000x25000 --border 2 --in-place --rank 500020000",
-    """
-      Pieces: 16, traveling: 16
-      Cells: 520,032, traveling: 520,032
-      """,
-  )
-}
-
-// Rank 1's patch starts at column 3 before, and at column 2 afterwards. Rank 0's starts at 0.
-test "move --in-place keeps a rank's own piece if its offsets change" with scenarios {
-  expect_output(
-    "move 6x4 2x1 3x2 --in-place --table",
-    """
-      sender,receiver,laps,column,row,width,height,from_column,from_row,to_column,to_row
-      1,0,-1,5,0,1,3,2,0,-1,0
-      0,1,0,1,0,2,3,1,0,-1,0
-      1,1,0,3,0,2,3,0,0,1,0
-      1,2,0,3,0,3,3,0,0,-1,0
-      0,2,1,0,0,1,3,0,0,2,0
-      1,3,-1,5,1,1,3,2,1,-1,-1
-      0,3,0,0,1,3,3,0,1,0,-1
-      0,4,0,1,1,2,3,1,1,-1,-1
-      1,4,0,3,1,2,3,0,1,1,-1
-      1,5,0,3,1,3,3,0,1,-1,-1
-      0,5,1,0,1,1,3,0,1,2,-1
-      """,
-  )
-}
-
-test "move --in-place counts the cells that shift, but not as traveling" with scenarios {
-  expect_output(
-    "move 1440x721 24x32 24x32 --old --in-place",
-    """
-      Pieces: 4,560, traveling: 3,840
-      Cells: 1,101,744, traveling: 440,784
-      Most cells sent: 1,102, by rank 744
-      Most cells received: 1,070, by rank 720
-      """,
-  )
-}
-
-// Rank 30003's patch starts a column further east afterwards. Rank 30002's only grows.
-test "move --in-place tells a shifted patch from a grown one, on the largest grid" with scenarios {
-  expect_output(
-    "move 1000000000x1000000000 30000x25000 30000x25000 --old --border 0 --in-place --rank 30003 --table",
-    """
-      sender,receiver,laps,column,row,width,height,from_column,from_row,to_column,to_row
-      30003,30002,0,99999,40000,1,40000,0,0,33333,0
-      30003,30003,0,100000,40000,33332,40000,1,0,0,0
-      30004,30003,0,133332,40000,1,40000,0,0,33332,0
-      """,
-  )
-
-  expect_output(
-    "move 1000000000x1000000000 30000x25000 30000x25000 --old --border 0 --in-place --rank 30002 --table",
-    """
-      sender,receiver,laps,column,row,width,height,from_column,from_row,to_column,to_row
-      30003,30002,0,99999,40000,1,40000,0,0,33333,0
-      """,
-  )
-}
-
-// Nothing else would fill columns -1 and 6 of a rank's own rows.
-test "move --in-place keeps what a rank gives to its own border around the globe" with scenarios {
-  expect_output(
-    "move 6x4 1x2 1x2 --in-place --list",
-    """
-      rank 0 to rank 0: columns 5, rows 0:1, placed at columns -1
-      rank 0 to rank 0: columns 0, rows 0:1, placed at columns 6
-      rank 1 to rank 0: columns 5, rows 2, placed at columns -1
-      rank 1 to rank 0: columns 0:5, rows 2
-      rank 1 to rank 0: columns 0, rows 2, placed at columns 6
-      rank 0 to rank 1: columns 5, rows 1, placed at columns -1
-      rank 0 to rank 1: columns 0:5, rows 1
-      rank 0 to rank 1: columns 0, rows 1, placed at columns 6
-      rank 1 to rank 1: columns 5, rows 2:3, placed at columns -1
-      rank 1 to rank 1: columns 0, rows 2:3, placed at columns 6
-      Pieces: 10, traveling: 6
-      Cells: 24, traveling: 16
-      Most cells sent: 8, by rank 0
-      Most cells received: 8, by rank 0
-      """,
-  )
-
-  expect_output(
-    "move 8x4 1x2 1x2 --in-place --list",
-    """
-      rank 0 to rank 0: columns 7, rows 0:1, placed at columns -1
-      rank 0 to rank 0: columns 0, rows 0:1, placed at columns 8
-      rank 1 to rank 0: columns 7, rows 2, placed at columns -1
-      rank 1 to rank 0: columns 0:7, rows 2
-      rank 1 to rank 0: columns 0, rows 2, placed at columns 8
-      rank 0 to rank 1: columns 7, rows 1, placed at columns -1
-      rank 0 to rank 1: columns 0:7, rows 1
-      rank 0 to rank 1: columns 0, rows 1, placed at columns 8
-      rank 1 to rank 1: columns 7, rows 2:3, placed at columns -1
-      rank 1 to rank 1: columns 0, rows 2:3, placed at columns 8
-      Pieces: 10, traveling: 6
-      Cells: 28, traveling: 20
-      Most cells sent: 10, by rank 0
-      Most cells received: 10, by rank 0
-      """,
-  )
-}
-
 test "only move takes --in-place, and it has no value" with scenarios {
   arguments = each(
     "split 6x4 2x1 --in-place",
@@ -877,16 +493,4 @@ test "only move takes --in-place, and it has no value" with scenarios {
   )
 
   expect_refusal(arguments, "--in-place")
-}
-
-// A panic exits with 101, which a simulated machine takes for a failed test.
-test "move panics before it prints anything, if the C module loses a cell" {
-  sim.allow_panics(1)
-  (list, table) = each((false, false), (true, false), (false, true))
-  in_place = each(false, true)
-  options = MoveOptions { uses_old: true, in_place, list, table, rank: each(none, some(0)) }
-  command = Command.move(Pair { x: 4, y: 2 }, Pair { x: 2, y: 1 }, Pair { x: 1, y: 1 }, options)
-  Legacy.patch.answer_next(rect(3, 4, 0, 2))
-  expect tasks.isolated(() => run(command)) fails tasks.StopReport(_)
-  expect Console.print never called
 }
