@@ -96,54 +96,53 @@ test "one failing layout fails a sweep, and is named without --list" with scenar
   })
 }
 
-// In the first sweep, both 96x73 and 144x73 have a patch with exactly 100/73 of an even share.
-test "a sweep names the first of the loads that tie" with scenarios {
+// The table, and the blank line below it, of a sweep whose only faults are these old ones.
+fn fault_table(layouts: Int, uneven: Int = 0, missing: Int = 0) -> Text {
+  """
+    {"layouts, of {layouts}, with".pad_end(20)}  old  new
+    uneven loads          {"{uneven}".pad_start(3)}    0
+    missing border cells  {"{missing}".pad_start(3)}    0
+    stray border cells      0    0
+    unmatched messages      0    0
+    wrong owners            0    0
+
+    """
+}
+
+// Both 96x73 and 144x73 have an old patch with exactly 100/73 of an even share.
+test "of the default grids whose loads tie, the first is named" with scenarios {
   expect_output(
     "sweep --across 12 --down 10",
     """
-      layouts, of 36, with  old  new
-      uneven loads           12    0
-      missing border cells    0    0
-      stray border cells      0    0
-      unmatched messages      0    0
-      wrong owners            0    0
-
+      {fault_table(layouts: 36, uneven: 12)}
       Layouts that divide evenly: 12, of which 0 changed needlessly
       Most uneven old load: +37.0%, in 96x73 12x10 --border 1
       Heaviest new load: +11.1%, in 96x72 12x10 --border 1
       The new formulas pass.
       """,
   )
+}
 
+test "of loads that tie with more columns, the first is named" with scenarios {
   expect_output(
     "sweep --columns 8,12 --rows 17 --across 1 --down 5 --border 1 --list",
     """
       8x17 1x5 --border 1: old has uneven loads (+47.1%); new has no faults
       12x17 1x5 --border 1: old has uneven loads (+47.1%); new has no faults
-      layouts, of 2, with   old  new
-      uneven loads            2    0
-      missing border cells    0    0
-      stray border cells      0    0
-      unmatched messages      0    0
-      wrong owners            0    0
-
+      {fault_table(layouts: 2, uneven: 2)}
       Layouts that divide evenly: 0, of which 0 changed needlessly
       Most uneven old load: +47.1%, in 8x17 1x5 --border 1
       Heaviest new load: +17.6%, in 8x17 1x5 --border 1
       The new formulas pass.
       """,
   )
+}
 
+test "of loads that tie with more rows, the first is named" with scenarios {
   expect_output(
     "sweep --columns 5 --rows 8,14 --across 3 --down 1 --border 1",
     """
-      layouts, of 2, with   old  new
-      uneven loads            2    0
-      missing border cells    0    0
-      stray border cells      0    0
-      unmatched messages      0    0
-      wrong owners            0    0
-
+      {fault_table(layouts: 2, uneven: 2)}
       Layouts that divide evenly: 0, of which 0 changed needlessly
       Most uneven old load: +80.0%, in 5x8 3x1 --border 1
       Heaviest new load: +20.0%, in 5x8 3x1 --border 1
@@ -152,36 +151,26 @@ test "a sweep names the first of the loads that tie" with scenarios {
   )
 }
 
-test "the first of a tie is the first as written, and not the smallest" with scenarios {
+test "the first of a tie is the first grid as written, and not the smallest" with scenarios {
   expect_output(
     "sweep --columns 12,8 --rows 17 --across 1 --down 5 --border 1",
     """
-      layouts, of 2, with   old  new
-      uneven loads            2    0
-      missing border cells    0    0
-      stray border cells      0    0
-      unmatched messages      0    0
-      wrong owners            0    0
-
+      {fault_table(layouts: 2, uneven: 2)}
       Layouts that divide evenly: 0, of which 0 changed needlessly
       Most uneven old load: +47.1%, in 12x17 1x5 --border 1
       Heaviest new load: +17.6%, in 12x17 1x5 --border 1
       The new formulas pass.
       """,
   )
+}
 
+test "the first of a tie has the first patches as written, and not the fewest" with scenarios {
   expect_output(
     "sweep --columns 12 --rows 17 --across 3,1 --down 6 --border 3 --list",
     """
       12x17 3x6 --border 3: old has uneven loads (+147.1%), missing border cells (240); new has no faults
       12x17 1x6 --border 3: old has uneven loads (+147.1%), missing border cells (144); new has no faults
-      layouts, of 2, with   old  new
-      uneven loads            2    0
-      missing border cells    2    0
-      stray border cells      0    0
-      unmatched messages      0    0
-      wrong owners            0    0
-
+      {fault_table(layouts: 2, uneven: 2, missing: 2)}
       Layouts that divide evenly: 0, of which 0 changed needlessly
       Most uneven old load: +147.1%, in 12x17 3x6 --border 3
       Most cells missing from old borders: 240, in 12x17 3x6 --border 3
@@ -191,19 +180,14 @@ test "the first of a tie is the first as written, and not the smallest" with sce
   )
 }
 
+// The old load of 360x304 is a little greater, though both print as +5.9%.
 test "loads that only print alike don't tie" with scenarios {
   expect_output(
     "sweep --columns 360 --rows 205,304 --across 8 --down 7 --border 1 --list",
     """
       360x205 8x7 --border 1: old has uneven loads (+5.9%); new has no faults
       360x304 8x7 --border 1: old has uneven loads (+5.9%); new has no faults
-      layouts, of 2, with   old  new
-      uneven loads            2    0
-      missing border cells    0    0
-      stray border cells      0    0
-      unmatched messages      0    0
-      wrong owners            0    0
-
+      {fault_table(layouts: 2, uneven: 2)}
       Layouts that divide evenly: 0, of which 0 changed needlessly
       Most uneven old load: +5.9%, in 360x304 8x7 --border 1
       Heaviest new load: +2.4%, in 360x205 8x7 --border 1
@@ -212,19 +196,13 @@ test "loads that only print alike don't tie" with scenarios {
   )
 }
 
-test "a sweep names the first of the layouts that miss the most cells" with scenarios {
+test "of layouts that miss as many cells, the first is named" with scenarios {
   expect_output(
     "sweep --columns 6 --rows 9,8 --across 1 --down 4 --border 3 --list",
     """
       6x9 1x4 --border 3: old has missing border cells (48); new has no faults
       6x8 1x4 --border 3: old has missing border cells (48); new has no faults
-      layouts, of 2, with   old  new
-      uneven loads            0    0
-      missing border cells    2    0
-      stray border cells      0    0
-      unmatched messages      0    0
-      wrong owners            0    0
-
+      {fault_table(layouts: 2, missing: 2)}
       Layouts that divide evenly: 1, of which 0 changed needlessly
       Most cells missing from old borders: 48, in 6x9 1x4 --border 3
       Heaviest new load: +33.3%, in 6x9 1x4 --border 3
@@ -238,13 +216,7 @@ test "a sweep names a heavy new load, though it isn't called uneven" with scenar
   expect_output(
     "sweep --columns 360 --rows 181 --across 8 --down 180 --border 1 --list",
     """
-      layouts, of 1, with   old  new
-      uneven loads            0    0
-      missing border cells    0    0
-      stray border cells      0    0
-      unmatched messages      0    0
-      wrong owners            0    0
-
+      {fault_table(layouts: 1)}
       Layouts that divide evenly: 0, of which 0 changed needlessly
       Heaviest new load: +98.9%, in 360x181 8x180 --border 1
       The new formulas pass.
@@ -256,13 +228,7 @@ test "the heaviest new load needn't be where the old one is" with scenarios {
   expect_output(
     "sweep --columns 12,8 --rows 17 --across 1 --down 6,4,20 --border 3,1",
     """
-      layouts, of 8, with   old  new
-      uneven loads            4    0
-      missing border cells    2    0
-      stray border cells      0    0
-      unmatched messages      0    0
-      wrong owners            0    0
-
+      {fault_table(layouts: 8, uneven: 4, missing: 2)}
       Skipped for having too many patches: 4
       Layouts that divide evenly: 0, of which 0 changed needlessly
       Most uneven old load: +147.1%, in 12x17 1x6 --border 3
@@ -277,13 +243,7 @@ test "a sweep names no new load if all that it compares divide evenly" with scen
   expect_output(
     "sweep --columns 12 --rows 6 --across 3 --down 2,7 --border 1",
     """
-      layouts, of 1, with   old  new
-      uneven loads            0    0
-      missing border cells    0    0
-      stray border cells      0    0
-      unmatched messages      0    0
-      wrong owners            0    0
-
+      {fault_table(layouts: 1)}
       Skipped for having too many patches: 1
       Layouts that divide evenly: 1, of which 0 changed needlessly
       The new formulas pass.
