@@ -60,6 +60,7 @@ test "an old module that drops a send, or doubles a receive, doesn't fail the ne
 test "an option that's given twice is refused" with scenarios {
   (arguments, option) = each(
     ("sweep --columns 360 --rows 182 --rows 180 --across 8 --down 12 -b 1", "--rows"),
+    ("sweep --rows 180 --rows 182", "--rows"),
     ("sweep --columns 8 --columns 9", "--columns"),
     ("sweep --across 1 --across 2", "--across"),
     ("sweep --down 2 --down 6", "--down"),

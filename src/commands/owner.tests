@@ -7,6 +7,7 @@ test "owner wraps the column, and names the old owner too" with scenarios {
     ("owner 10x11 3x4 -1 0", "column 9, row 0: rank 2, as before"),
     ("owner 10x11 3x4 13 7", "column 3, row 7: rank 7, was rank 10"),
     ("owner 10x11 3x4 -97 7", "column 3, row 7: rank 7, was rank 10"),
+    ("owner 360x181 8x64 -1 90", "column 359, row 90: rank 263, was rank 367"),
   )
 
   expect_output(arguments, line)

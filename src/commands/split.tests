@@ -28,6 +28,23 @@ test "split numbers the patches row by row" with scenarios {
   )
 }
 
+test "split spreads several leftover columns, which the C module gives to one patch"
+    with scenarios {
+  expect_output(
+    "split 11x5 4x2",
+    """
+      rank 0: columns 0:1, rows 0:1 (4 cells), as before
+      rank 1: columns 2:4, rows 0:1 (6 cells), was columns 2:3, rows 0:1 (4 cells)
+      rank 2: columns 5:7, rows 0:1 (6 cells), was columns 4:5, rows 0:1 (4 cells)
+      rank 3: columns 8:10, rows 0:1 (6 cells), was columns 6:10, rows 0:1 (10 cells)
+      rank 4: columns 0:1, rows 2:4 (6 cells), as before
+      rank 5: columns 2:4, rows 2:4 (9 cells), was columns 2:3, rows 2:4 (6 cells)
+      rank 6: columns 5:7, rows 2:4 (9 cells), was columns 4:5, rows 2:4 (6 cells)
+      rank 7: columns 8:10, rows 2:4 (9 cells), was columns 6:10, rows 2:4 (15 cells)
+      """,
+  )
+}
+
 test "split refuses a layout that can't exist" with scenarios {
   (arguments, message) = each(
     ("split 4x11 5x1", "grid can't fill"),

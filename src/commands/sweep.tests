@@ -4,6 +4,19 @@ import ../helpers { rect }
 import ../legacy { Legacy }
 import ../main { expect_output, expect_refusal, on_a_machine }
 
+// The table, and the blank line below it, of a sweep whose only faults are these old ones.
+fn fault_table(layouts: Int, uneven: Int = 0, missing: Int = 0) -> Text {
+  """
+    {"layouts, of {layouts}, with".pad_end(20)}  old  new
+    uneven loads          {"{uneven}".pad_start(3)}    0
+    missing border cells  {"{missing}".pad_start(3)}    0
+    stray border cells      0    0
+    unmatched messages      0    0
+    wrong owners            0    0
+
+    """
+}
+
 test "sweep lists and counts the old module's faults" with scenarios {
   expect_output(
     "sweep --columns 3 --rows 3,7,8 --across 1 --down 4 -b 1:2 --list",
@@ -22,6 +35,24 @@ test "sweep lists and counts the old module's faults" with scenarios {
       Most uneven old load: +128.6%, in 3x7 1x4 --border 1
       Most cells missing from old borders: 28, in 3x7 1x4 --border 2
       Heaviest new load: +14.3%, in 3x7 1x4 --border 1
+      The new formulas pass.
+      """,
+  )
+}
+
+test "sweep steps through a range, and takes a repeated number once" with scenarios {
+  expect_output(
+    "sweep --columns 12 --rows 7:14:3,10 --across 2 --down 4 --border 0:2:2 --list",
+    """
+      12x7 2x4 --border 0: old has uneven loads (+128.6%); new has no faults
+      12x7 2x4 --border 2: old has uneven loads (+128.6%), missing border cells (80); new has no faults
+      12x10 2x4 --border 0: old has uneven loads (+60.0%); new has no faults
+      12x10 2x4 --border 2: old has uneven loads (+60.0%); new has no faults
+      {fault_table(layouts: 6, uneven: 4, missing: 1)}
+      Layouts that divide evenly: 0, of which 0 changed needlessly
+      Most uneven old load: +128.6%, in 12x7 2x4 --border 0
+      Most cells missing from old borders: 80, in 12x7 2x4 --border 2
+      Heaviest new load: +23.1%, in 12x13 2x4 --border 0
       The new formulas pass.
       """,
   )
@@ -94,19 +125,6 @@ test "one failing layout fails a sweep, and is named without --list" with scenar
       == "4x2 2x1 --border 0: old has wrong owners; new has no faults; changed needlessly"
     expect result.stdout.ends_with("2, of which 1 changed needlessly\nThe new formulas FAIL.\n")
   })
-}
-
-// The table, and the blank line below it, of a sweep whose only faults are these old ones.
-fn fault_table(layouts: Int, uneven: Int = 0, missing: Int = 0) -> Text {
-  """
-    {"layouts, of {layouts}, with".pad_end(20)}  old  new
-    uneven loads          {"{uneven}".pad_start(3)}    0
-    missing border cells  {"{missing}".pad_start(3)}    0
-    stray border cells      0    0
-    unmatched messages      0    0
-    wrong owners            0    0
-
-    """
 }
 
 // Both 96x73 and 144x73 have an old patch with exactly 100/73 of an even share.
