@@ -1,9 +1,8 @@
 import sim
+import ./faulty { AsModule, Damage, Faulty, Side }
 import ./formulas { New }
-import ./geometry { Patch, Span }
-import ./helpers { Faulty, Small, rect }
+import ./helpers { Small, rect }
 import ./legacy { Legacy }
-import ./transfer { Transfer }
 
 test "the new formulas pass, and never make the heaviest patch heavier" (small: Small) {
   found = Comparison.of(New {}, small.layout())
@@ -45,15 +44,21 @@ const ring = Layout { columns: 12, rows: 2, across: 3, down: 1, border: 1 }
 
 test "a faulty replacement fails" {
   uneven_ring = Layout { ..ring, columns: 13 }
-  expect not Comparison.of(each(Faulty.all), uneven_ring).passes()
+  mistake = each(
+    faulty.wide_patch, faulty.narrow_patch, Faulty.wrong_owner, faulty.lost_send,
+    faulty.lost_receive, faulty.repeated_send, faulty.repeated_receive, faulty.foreign_send,
+    faulty.foreign_receive,
+  )
+
+  expect not Comparison.of(mistake, uneven_ring).passes()
   expect Comparison.of(Faulty.wrong_owner, uneven_ring).now.faults() == [:wrong_owners]
-  expect Comparison.of(Faulty.repeated_receive, uneven_ring).now.faults()
+  expect Comparison.of(faulty.repeated_receive, uneven_ring).now.faults()
     == [:stray_cells, :unmatched_messages]
 }
 
 test "a replacement with wrong patches fails" {
   uneven_ring = Layout { ..ring, columns: 13 }
-  expect Comparison.of(each(Faulty.wide_patch, Faulty.narrow_patch), uneven_ring).now.faults()
+  expect Comparison.of(each(faulty.wide_patch, faulty.narrow_patch), uneven_ring).now.faults()
     == [:uneven_load, :missing_cells, :stray_cells, :wrong_owners]
 }
 
@@ -79,88 +84,15 @@ test "a change to a grid that divides evenly fails" {
   expect same.passes()
   expect not Comparison { ..same, changed_patches: 1 }.passes()
   expect not Comparison { ..same, changed_lists: 1 }.passes()
-  expect Comparison.of(each(Faulty.lost_send, Faulty.lost_receive), ring).changed_lists == 1
-}
-
-type Change = order | sender | receiver | cells | laps
-
-// The new formulas, with one change to one list of one rank.
-data Altered { rank: Int, is_in_sends: Bool, change: Change }
-
-fn Altered.apply(self, take messages: List<Transfer>) -> List<Transfer> {
-  var altered = messages
-  match @change {
-    :order => altered.reverse()
-    :sender => altered[0].from += 1
-    :receiver => altered[0].to += 1
-    :cells => altered[0].cells.rows.end += 1
-    :laps => altered[0].laps += 1
-  }
-
-  altered
-}
-
-Altered is Formulas {
-  fn patch(self, layout: Layout, rank: Int) -> Patch { New {}.patch(layout, rank) }
-
-  fn owners(self, layout: Layout, columns: Span, row: Int) -> List<Int> {
-    New {}.owners(layout, columns, row)
-  }
-
-  fn sends(self, layout: Layout, rank: Int) -> List<Transfer> {
-    messages = New {}.sends(layout, rank)
-    if rank == @rank and @is_in_sends { @apply(messages) } else { messages }
-  }
-
-  fn receives(self, layout: Layout, rank: Int) -> List<Transfer> {
-    messages = New {}.receives(layout, rank)
-    if rank == @rank and not @is_in_sends { @apply(messages) } else { messages }
-  }
+  expect Comparison.of(each(faulty.lost_send, faulty.lost_receive), ring).changed_lists == 1
 }
 
 test "any change to one list of an even grid is needless, even to its order" {
   layout = Layout { ..ring, rows: 6, down: 3 }
-  altered = Altered { rank: each(0..9), is_in_sends: each(true, false), change: each(Change.all) }
-  found = Comparison.of(altered, layout)
+  (rank, side) = (each(0..9), each(Side.sends, Side.receives))
+  damaged = Damage.all.map(damage => Faulty.damaged(side, :first_of(rank), damage))
+  found = Comparison.of(each(damaged + [Faulty.reversed(side, rank)]), layout)
   expect found.changed_lists == 1 and found.has_needless_change() and not found.passes()
-}
-
-type Damage = dropped | doubled | misaddressed | taller | on_another_lap
-type End = sender | receiver | both
-
-// Stands in for the C module, with one message wrong at one end or at both.
-data DamagedModule { message: Transfer, damage: Damage, end: End }
-
-fn DamagedModule.apply(self, take messages: List<Transfer>) -> List<Transfer> {
-  var damaged = messages
-  at = damaged.find(@message) else return damaged
-  match @damage {
-    :dropped => _ = damaged.remove(at)
-    :doubled => damaged.push(@message)
-    :misaddressed => damaged[at].to += 1
-    :taller => damaged[at].cells.rows.end += 1
-    :on_another_lap => damaged[at].laps += 1
-  }
-
-  damaged
-}
-
-DamagedModule is Legacy {
-  fn patch(self, layout: Layout, rank: Int) -> Rect { New {}.patch(layout, rank) }
-
-  fn owners(self, layout: Layout, columns: Span, row: Int) -> List<Int> {
-    New {}.owners(layout, columns, row)
-  }
-
-  fn sends(self, layout: Layout, rank: Int) -> List<Transfer> {
-    messages = New {}.sends(layout, rank)
-    if @end is :receiver { messages } else { @apply(messages) }
-  }
-
-  fn receives(self, layout: Layout, rank: Int) -> List<Transfer> {
-    messages = New {}.receives(layout, rank)
-    if @end is :sender { messages } else { @apply(messages) }
-  }
 }
 
 type Few = Int where 1 <= it <= 3
@@ -179,11 +111,11 @@ fn Even.layout(self) -> Layout {
 test "no fault in the old lists fails the new formulas, or excuses a moved boundary" (
   even: Even,
   damage: Damage,
-  end: End,
+  side: Side,
 ) {
   layout = even.layout()
   message = sim.one_of(New {}.sends(layout, Sim.below(layout.patch_count())))
-  with Legacy = DamagedModule { message, damage, end } {
+  with Legacy = AsModule { mistake: :damaged(side, :exactly(message), damage) } {
     found = Comparison.of(New {}, layout)
     expect found.changed_lists > 0 and not found.before.faults().is_empty()
     expect found.passes() and not found.has_needless_change()
@@ -193,7 +125,7 @@ test "no fault in the old lists fails the new formulas, or excuses a moved bound
 
 test "a fault in the old lookup doesn't excuse a changed list" {
   Legacy.owners.answer_next(List.filled(ring.columns, 0))
-  found = Comparison.of(Altered { rank: 0, is_in_sends: true, change: :order }, ring)
+  found = Comparison.of(Faulty.reversed(:sends, 0), ring)
   expect found.before.faults() == [:wrong_owners] and found.now.faults().is_empty()
   expect not found.passes()
 }

@@ -1,11 +1,8 @@
 // Ways to run the real main and the real C module, and the rules that several commands share.
 // Each command's own tests are in commands/.
 import server/scenarios { CommandResult, run_command }
-import ./formulas { Formulas }
-import ./geometry { Rect, Span }
-import ./helpers { Faulty }
+import ./faulty { AsModule }
 import ./legacy { Legacy }
-import ./transfer { Transfer }
 
 pub fn on_a_machine(steps: fn()) { scenarios.run(main, autostart: false, steps) }
 
@@ -29,29 +26,14 @@ pub fn run_directly(arguments: Str) -> u8 {
   run(cli.parse<Command>("gridsplit", arguments.words().list()))
 }
 
-// Stands in for the C module, which has no such fault today.
-data FaultyModule { faulty: Faulty }
-
-FaultyModule is Legacy {
-  fn patch(self, layout: Layout, rank: Int) -> Rect { @faulty.patch(layout, rank) }
-
-  fn owners(self, layout: Layout, columns: Span, row: Int) -> List<Int> {
-    @faulty.owners(layout, columns, row)
-  }
-
-  fn sends(self, layout: Layout, rank: Int) -> List<Transfer> { @faulty.sends(layout, rank) }
-
-  fn receives(self, layout: Layout, rank: Int) -> List<Transfer> { @faulty.receives(layout, rank) }
-}
-
 test "an old module that drops a send, or doubles a receive, doesn't fail the new formulas" {
-  (faulty, columns) = each((Faulty.lost_send, 8), (Faulty.repeated_receive, 12))
+  (mistake, columns) = each((faulty.lost_send, 8), (faulty.repeated_receive, 12))
   arguments = each(
     "compare {columns}x4 2x2",
     "sweep --columns {columns} --rows 4 --across 2 --down 2 --border 1",
   )
 
-  with Legacy = FaultyModule { faulty } { expect run_directly(arguments) == 0 }
+  with Legacy = AsModule { mistake } { expect run_directly(arguments) == 0 }
   expect Console.print.calls.size == 1
   expect Console.print.calls[0].args.t.ends_with("\nThe new formulas pass.")
 }

@@ -1,5 +1,6 @@
 import sim
 import tasks
+import ./faulty { AsModule }
 import ./helpers { Small, rect }
 import ./legacy { Legacy }
 import ./plain_move { SmallMove }
@@ -53,23 +54,6 @@ test "nothing travels on a grid that divides evenly, with no border" (small: Sma
   expect old_pieces(layout, layout, none).all(piece => piece.from == piece.to)
 }
 
-// A module with any patches at all. Its lookup names the first that has the cell, or else no rank.
-type Planted { patches: List<Rect> }
-
-Planted is Legacy {
-  fn patch(self, _layout: Layout, rank: Int) -> Rect { @patches[rank] }
-
-  fn owners(self, _layout: Layout, columns: Span, row: Int) -> List<Int> {
-    List.filled_by(columns.size(), at => {
-      @patches.find_where(patch => patch.has(columns.start + at, row)) else -1
-    })
-  }
-
-  fn sends(self, _layout: Layout, _rank: Int) -> List<Transfer> { [] }
-
-  fn receives(self, _layout: Layout, _rank: Int) -> List<Transfer> { [] }
-}
-
 const nine = Layout { columns: 8, rows: 7, across: 3, down: 3, border: 0 }
 const six = Layout { ..nine, across: 2, border: 1 }
 
@@ -82,7 +66,7 @@ fn leftovers_first() -> List<Rect> {
 }
 
 test "the move follows the module's answers, wherever it cuts" {
-  with Legacy = Planted { patches: leftovers_first() } {
+  with Legacy = AsModule { mistake: :recut(leftovers_first()) } {
     expect_pieces_from(leftovers_first(), nine, six)
   }
 }
@@ -101,7 +85,7 @@ test "any patch with one edge out of place stops the move, and that rank's part 
 
   for only in [none, some(rank)] {
     expect tasks.isolated(() => {
-      with Legacy = Planted { patches } { read(nine, six, only) }
+      with Legacy = AsModule { mistake: :recut(patches) } { read(nine, six, only) }
     }) fails tasks.StopReport(_)
   }
 }
@@ -111,7 +95,7 @@ test "a neighbor that claims some of a rank's cells stops that rank's part" {
   var patches = leftovers_first()
   patches[5].rows.end += 1
   expect tasks.isolated(() => {
-    with Legacy = Planted { patches } { read(nine, six, 8) }
+    with Legacy = AsModule { mistake: :recut(patches) } { read(nine, six, 8) }
   }) fails tasks.StopReport(_)
 }
 

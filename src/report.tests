@@ -1,10 +1,10 @@
-import ./helpers { Faulty }
+import ./faulty { Faulty }
 
 // Under both sets of formulas, its patches are columns 0:3, 4:7 and 8:12.
 const ring = Layout { columns: 13, rows: 2, across: 3, down: 1, border: 1 }
 
 test "a patch that overlaps its neighbor shows in the new column alone" {
-  expect describe(Comparison.of(Faulty.wide_patch, ring)) == """
+  expect describe(Comparison.of(faulty.wide_patch, ring)) == """
     13x2 3x1 --border 1                           old     new
     cells in the heaviest patch                    10      14
     cells in the lightest patch                     8       8
@@ -26,23 +26,23 @@ test "a patch that overlaps its neighbor shows in the new column alone" {
 }
 
 // The old and new figures of the row that has this title.
-fn figures(faulty: Faulty, title: Str) -> List<Text>? {
-  text = describe(Comparison.of(faulty, ring))
+fn figures(mistake: Faulty, title: Str) -> List<Text>? {
+  text = describe(Comparison.of(mistake, ring))
   line = try text.lines().first_where(line => line.starts_with(title))
   line.trim_prefix(title).words().map(word => "{word}")
 }
 
 test "each fault is counted in its own row" {
-  expect figures(:narrow_patch, "cells not in their owner's patch") == ["0", "2"]
-  expect figures(:narrow_patch, "cells in a patch that isn't their owner's") == ["0", "0"]
-  expect figures(:narrow_patch, "cells in the lightest patch") == ["8", "6"]
-  expect figures(:repeated_receive, "missing border cells") == ["0", "0"]
-  expect figures(:repeated_receive, "stray border cells") == ["0", "2"]
-  expect figures(:repeated_receive, "unmatched messages") == ["0", "1"]
+  expect figures(faulty.narrow_patch, "cells not in their owner's patch") == ["0", "2"]
+  expect figures(faulty.narrow_patch, "cells in a patch that isn't their owner's") == ["0", "0"]
+  expect figures(faulty.narrow_patch, "cells in the lightest patch") == ["8", "6"]
+  expect figures(faulty.repeated_receive, "missing border cells") == ["0", "0"]
+  expect figures(faulty.repeated_receive, "stray border cells") == ["0", "2"]
+  expect figures(faulty.repeated_receive, "unmatched messages") == ["0", "1"]
 }
 
 test "the old gaps and the new each name their own first rank" {
-  text = describe(Comparison.of(Faulty.foreign_receive, Layout { ..ring, columns: 5, border: 2 }))
+  text = describe(Comparison.of(faulty.foreign_receive, Layout { ..ring, columns: 5, border: 2 }))
   expect text.lines().last_items(3) == [
     "Patches whose old border has gaps: 3 of 3, starting with rank 0",
     "Patches whose new border has gaps: 1 of 3, starting with rank 1",

@@ -1,7 +1,8 @@
 import ./comparison { Load }
 import ./exchange { Exchange }
+import ./faulty { Faulty }
 import ./formulas { New, Old }
-import ./helpers { Faulty, Small }
+import ./helpers { Small }
 import ./layout { Count }
 import ./ownership { Ownership }
 
@@ -151,7 +152,7 @@ const ring = Layout { columns: 13, rows: 2, across: 3, down: 1, border: 1 }
 test "a layout that divides evenly competes for the heaviest new load, unless they all do" {
   even = Layout { ..ring, columns: 12 }
   var summary = Summary.new()
-  summary.add(Comparison.of(Faulty.wide_patch, even))
+  summary.add(Comparison.of(faulty.wide_patch, even))
   expect named(summary, "Heaviest new") is none
 
   summary.add(Comparison.of(New {}, ring))
@@ -159,25 +160,25 @@ test "a layout that divides evenly competes for the heaviest new load, unless th
 }
 
 test "a layout's line names each fault of the new formulas" {
-  (faulty, faults) = each(
+  (mistake, faults) = each(
     (Faulty.wrong_owner, "wrong owners"),
-    (Faulty.lost_send, "unmatched messages"),
-    (Faulty.lost_receive, "missing border cells (2), unmatched messages"),
+    (faulty.lost_send, "unmatched messages"),
+    (faulty.lost_receive, "missing border cells (2), unmatched messages"),
     (
-      Faulty.wide_patch,
+      faulty.wide_patch,
       "uneven loads (+61.5%), missing border cells (2), stray border cells, wrong owners",
     ),
   )
 
-  expect line(Comparison.of(faulty, ring))
+  expect line(Comparison.of(mistake, ring))
     == "13x2 3x1 --border 1: old has no faults; new has {faults}"
 }
 
 test "a summary counts the new formulas' faults apart from the old, and names their worst" {
   var summary = Summary.new()
-  summary.add(Comparison.of(Faulty.narrow_patch, ring))
-  summary.add(Comparison.of(Faulty.wide_patch, Layout { ..ring, rows: 3 }))
-  summary.add(Comparison.of(Faulty.foreign_receive, Layout { ..ring, columns: 12 }))
+  summary.add(Comparison.of(faulty.narrow_patch, ring))
+  summary.add(Comparison.of(faulty.wide_patch, Layout { ..ring, rows: 3 }))
+  summary.add(Comparison.of(faulty.foreign_receive, Layout { ..ring, columns: 12 }))
   summary.add(Comparison.of(Old {}, Layout { ..ring, columns: 14 }))
   summary.add(Comparison.of(New {}, Layout { ..ring, columns: 5, border: 2 }))
   expect summary.describe() == """
