@@ -20,16 +20,7 @@ test "a patch that circles the globe is its own neighbor on both sides" {
 }
 
 test "an even grid with no thin patches has the C module's lists, in order" (small: Small) {
-  width = max(small.columns, small.border)
-  height = max(small.rows, small.border)
-  layout = Layout {
-    columns: width * small.across,
-    rows: height * small.down,
-    across: small.across,
-    down: small.down,
-    border: small.border,
-  }
-
+  layout = small.even_layout(min_side: small.border)
   for rank in 0..layout.patch_count() {
     expect sends(layout, rank) == Legacy.sends(layout, rank)
     expect receives(layout, rank) == Legacy.receives(layout, rank)

@@ -1,7 +1,7 @@
 import sim
 import ./faulty { AsModule, Damage, Faulty, Side }
 import ./formulas { New }
-import ./helpers { Small, rect }
+import ./helpers { Small, even_ring, rect, uneven_ring }
 import ./legacy { Legacy }
 
 test "the new formulas pass, and never make the heaviest patch heavier" (small: Small) {
@@ -40,10 +40,7 @@ test "the old module's two faults are reported, and don't fail the comparison" {
   expect (found.moved_cells, found.changed_patches, found.changed_lists) == (9, 3, 4)
 }
 
-const ring = Layout { columns: 12, rows: 2, across: 3, down: 1, border: 1 }
-
 test "a faulty replacement fails" {
-  uneven_ring = Layout { ..ring, columns: 13 }
   mistake = each(
     faulty.wide_patch, faulty.narrow_patch, Faulty.wrong_owner, faulty.lost_send,
     faulty.lost_receive, faulty.repeated_send, faulty.repeated_receive, faulty.foreign_send,
@@ -57,38 +54,37 @@ test "a faulty replacement fails" {
 }
 
 test "a replacement with wrong patches fails" {
-  uneven_ring = Layout { ..ring, columns: 13 }
   expect Comparison.of(each(faulty.wide_patch, faulty.narrow_patch), uneven_ring).now.faults()
     == [:uneven_load, :missing_cells, :stray_cells, :wrong_owners]
 }
 
 // The old formulas are consistent, so as a replacement they have no fault but their loads.
 test "uneven new loads are enough to fail, in either direction" {
-  layout = each(Layout { ..ring, columns: 14 }, Layout { ..ring, rows: 8, down: 3 })
+  layout = each(Layout { ..even_ring, columns: 14 }, Layout { ..even_ring, rows: 8, down: 3 })
   found = Comparison.of(Old {}, layout)
   expect found.now.faults() == [:uneven_load] and not found.has_needless_change()
   expect not found.passes()
 }
 
 test "loads that differ by one column and one row pass" {
-  expect Comparison.of(Old {}, Layout { ..ring, columns: 13, rows: 7, down: 3 }).passes()
+  expect Comparison.of(Old {}, Layout { ..uneven_ring, rows: 7, down: 3 }).passes()
 }
 
 test "missing new border cells are enough to fail" {
-  found = Comparison.of(Old {}, Layout { ..ring, border: 5 })
+  found = Comparison.of(Old {}, Layout { ..even_ring, border: 5 })
   expect found.now.faults() == [:missing_cells] and not found.passes()
 }
 
 test "a change to a grid that divides evenly fails" {
-  same = Comparison.of(New {}, ring)
+  same = Comparison.of(New {}, even_ring)
   expect same.passes()
   expect not Comparison { ..same, changed_patches: 1 }.passes()
   expect not Comparison { ..same, changed_lists: 1 }.passes()
-  expect Comparison.of(each(faulty.lost_send, faulty.lost_receive), ring).changed_lists == 1
+  expect Comparison.of(each(faulty.lost_send, faulty.lost_receive), even_ring).changed_lists == 1
 }
 
 test "any change to one list of an even grid is needless, even to its order" {
-  layout = Layout { ..ring, rows: 6, down: 3 }
+  layout = Layout { ..even_ring, rows: 6, down: 3 }
   (rank, side) = (each(0..9), each(Side.sends, Side.receives))
   damaged = Damage.all.map(damage => Faulty.damaged(side, :first_of(rank), damage))
   found = Comparison.of(each(damaged + [Faulty.reversed(side, rank)]), layout)
@@ -99,13 +95,13 @@ type Few = Int where 1 <= it <= 3
 data Even { width: Few, height: Few, across: Few, down: Few, border: Few }
 
 fn Even.layout(self) -> Layout {
-  Layout {
-    columns: @width * @across,
-    rows: @height * @down,
+  Small {
+    columns: @width,
+    rows: @height,
     across: @across,
     down: @down,
     border: @border,
-  }
+  }.even_layout()
 }
 
 test "no fault in the old lists fails the new formulas, or excuses a moved boundary" (
@@ -124,8 +120,8 @@ test "no fault in the old lists fails the new formulas, or excuses a moved bound
 }
 
 test "a fault in the old lookup doesn't excuse a changed list" {
-  Legacy.owners.answer_next(List.filled(ring.columns, 0))
-  found = Comparison.of(Faulty.reversed(:sends, 0), ring)
+  Legacy.owners.answer_next(List.filled(even_ring.columns, 0))
+  found = Comparison.of(Faulty.reversed(:sends, 0), even_ring)
   expect found.before.faults() == [:wrong_owners] and found.now.faults().is_empty()
   expect not found.passes()
 }

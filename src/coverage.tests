@@ -1,5 +1,5 @@
 import ./formulas { Formulas, New, Old }
-import ./helpers { Small, rect }
+import ./helpers { Small, even_ring, rect }
 
 // Counts the messages that land on each position, one cell at a time.
 fn expect_plain_answer(formulas: any Formulas, layout: Layout, rank: Int) -> Coverage {
@@ -45,12 +45,11 @@ test "it agrees with a count of single cells" (small: Small, pick: u8) {
   expect found.gaps.is_empty() and found.stray == 0
 }
 
-const ring = Layout { columns: 12, rows: 2, across: 3, down: 1, border: 1 }
 const from_west = Transfer { from: 2, to: 0, cells: rect(11, 12, 0, 2), laps: -1 }
 const from_east = Transfer { from: 1, to: 0, cells: rect(4, 5, 0, 2), laps: 0 }
 
 fn check_ring(received: [Transfer]) -> Coverage {
-  check(Inbox.of(ring, 0, received, rank => New {}.patch(ring, rank)))
+  check(Inbox.of(even_ring, 0, received, rank => New {}.patch(even_ring, rank)))
 }
 
 test "a message that's repeated is stray" {

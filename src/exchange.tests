@@ -1,6 +1,6 @@
 import ./faulty
 import ./formulas { New, Old }
-import ./helpers { Small }
+import ./helpers { Small, even_ring }
 
 fn check_all(formulas: any Formulas, layout: Layout) -> Exchange {
   check(formulas, layout, formulas.patches(layout))
@@ -22,15 +22,15 @@ test "the old lists lose the rows beyond a thin patch" {
 }
 
 test "each kind of mistake in a list is found" {
-  ring = Layout { columns: 12, rows: 2, across: 3, down: 1, border: 1 }
   sound = Exchange { needed: 12 }
-  expect check_all(faulty.lost_send, ring) == Exchange { ..sound, unmatched: 1 }
-  expect check_all(faulty.repeated_send, ring) == Exchange { ..sound, unmatched: 1 }
-  expect check_all(faulty.foreign_send, ring) == Exchange { ..sound, unmatched: 4 }
-  expect check_all(faulty.repeated_receive, ring) == Exchange { ..sound, stray: 2, unmatched: 1 }
-  expect check_all(faulty.lost_receive, ring)
+  expect check_all(faulty.lost_send, even_ring) == Exchange { ..sound, unmatched: 1 }
+  expect check_all(faulty.repeated_send, even_ring) == Exchange { ..sound, unmatched: 1 }
+  expect check_all(faulty.foreign_send, even_ring) == Exchange { ..sound, unmatched: 4 }
+  expect check_all(faulty.repeated_receive, even_ring)
+    == Exchange { ..sound, stray: 2, unmatched: 1 }
+  expect check_all(faulty.lost_receive, even_ring)
     == Exchange { ..sound, missing: 2, short_ranks: [0], unmatched: 1 }
-  expect check_all(faulty.foreign_receive, ring)
+  expect check_all(faulty.foreign_receive, even_ring)
     == Exchange { ..sound, missing: 4, short_ranks: [1], stray: 4, unmatched: 4 }
 }
 

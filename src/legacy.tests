@@ -1,4 +1,5 @@
 // These call the real C code, and pin down what it does, faults included.
+import ./helpers { even_ring }
 
 const ten_by_eleven = Layout { columns: 10, rows: 11, across: 3, down: 4, border: 1 }
 
@@ -26,13 +27,12 @@ test "the largest layout fits the module's ints" {
 }
 
 test "a border wraps around in longitude" {
-  ring = Layout { columns: 12, rows: 2, across: 3, down: 1, border: 1 }
-  expect Legacy.receives(ring, 0) == [
+  expect Legacy.receives(even_ring, 0) == [
     Transfer { from: 2, to: 0, cells: Rect { columns: span(11, 12), rows: span(0, 2) }, laps: -1 },
     Transfer { from: 1, to: 0, cells: Rect { columns: span(4, 5), rows: span(0, 2) }, laps: 0 },
   ]
 
-  expect Legacy.sends(ring, 0) == [
+  expect Legacy.sends(even_ring, 0) == [
     Transfer { from: 0, to: 2, cells: Rect { columns: span(0, 1), rows: span(0, 2) }, laps: 1 },
     Transfer { from: 0, to: 1, cells: Rect { columns: span(3, 4), rows: span(0, 2) }, laps: 0 },
   ]

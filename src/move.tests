@@ -3,20 +3,20 @@ import ./formulas { Formulas, New }
 import ./helpers { Small }
 import ./plain_move { SmallMove }
 
-fn Move.pieces(self, only: Int? = none) -> List<Transfer> {
+pub fn pieces_of(move: Move, only: Int? = none) -> List<Transfer> {
   var pieces = List<Transfer>()
-  @for_each(only, piece => pieces.push(piece))
+  move.for_each(only, piece => pieces.push(piece))
   pieces
 }
 
 test "the pieces are those that following each cell gives, in order" (small: SmallMove) {
-  expect Move(small.from(), small.to()).pieces()
+  expect pieces_of(Move(small.from(), small.to()))
     == plain_move.pieces(New {}.patches(small.from()), small.to())
 }
 
 test "a move to the same patches is each patch itself and its border's messages" (small: Small) {
   layout = small.layout()
-  pieces = Move(layout, layout).pieces()
+  pieces = pieces_of(Move(layout, layout))
   for rank in 0..layout.patch_count() {
     own = Transfer { from: rank, to: rank, cells: split.patch(layout, rank), laps: 0 }
     expect pieces.count(piece => piece == own) == 1
@@ -27,9 +27,9 @@ test "a move to the same patches is each patch itself and its border's messages"
 
 test "a rank is told of just its own pieces, in the order of the whole move" (small: SmallMove) {
   move = Move(small.from(), small.to())
-  all = move.pieces()
+  all = pieces_of(move)
   for rank in 0..max(move.sender_count(), move.to.patch_count()) {
-    expect move.pieces(rank) == all.filter(piece => piece.from == rank or piece.to == rank)
+    expect pieces_of(move, rank) == all.filter(piece => piece.from == rank or piece.to == rank)
   }
 }
 
@@ -38,20 +38,20 @@ fn in_place(from: Layout, to: Layout) -> Move { Move { ..Move(from, to), is_in_p
 test "in place, a rank is told of just the cells that it lacks, in order" (small: SmallMove) {
   move = in_place(small.from(), small.to())
   all = plain_move.pieces_in_place(New {}.patches(small.from()), small.to())
-  expect move.pieces() == all
+  expect pieces_of(move) == all
   for rank in 0..max(move.sender_count(), move.to.patch_count()) {
-    expect move.pieces(rank) == all.filter(piece => piece.from == rank or piece.to == rank)
+    expect pieces_of(move, rank) == all.filter(piece => piece.from == rank or piece.to == rank)
   }
 }
 
 test "in place, the same pieces travel, in the same order" (small: SmallMove) {
-  expect in_place(small.from(), small.to()).pieces().filter(piece => piece.from != piece.to)
-    == Move(small.from(), small.to()).pieces().filter(piece => piece.from != piece.to)
+  expect pieces_of(in_place(small.from(), small.to())).filter(piece => piece.from != piece.to)
+    == pieces_of(Move(small.from(), small.to())).filter(piece => piece.from != piece.to)
 }
 
 test "in place, a move to the same patches is just its borders' messages" (small: Small) {
   layout = small.layout()
-  pieces = in_place(layout, layout).pieces()
+  pieces = pieces_of(in_place(layout, layout))
   for rank in 0..layout.patch_count() {
     expect pieces.filter(piece => piece.to == rank) == borders.receives(layout, rank)
   }

@@ -3,14 +3,12 @@ import tasks
 import ./faulty { AsModule }
 import ./helpers { Small, rect }
 import ./legacy { Legacy }
+import ./move { pieces_of }
 import ./plain_move { SmallMove }
 import ./transfer { Transfer }
 
 fn old_pieces(from: Layout, to: Layout, only: Int?, is_in_place: Bool = false) -> List<Transfer> {
-  var pieces = List<Transfer>()
-  move = Move { ..read(from, to, only), is_in_place }
-  move.for_each(only, piece => pieces.push(piece))
-  pieces
+  pieces_of(Move { ..read(from, to, only), is_in_place }, only)
 }
 
 fn expect_pieces_from(sources: [Rect], from: Layout, to: Layout) {
@@ -43,14 +41,7 @@ test "a rank's pieces are right when most patches are left unread" {
 }
 
 test "nothing travels on a grid that divides evenly, with no border" (small: Small) {
-  layout = Layout {
-    columns: small.columns * small.across,
-    rows: small.rows * small.down,
-    across: small.across,
-    down: small.down,
-    border: 0,
-  }
-
+  layout = Layout { ..small.even_layout(), border: 0 }
   expect old_pieces(layout, layout, none).all(piece => piece.from == piece.to)
 }
 

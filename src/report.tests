@@ -1,10 +1,8 @@
 import ./faulty { Faulty }
-
-// Under both sets of formulas, its patches are columns 0:3, 4:7 and 8:12.
-const ring = Layout { columns: 13, rows: 2, across: 3, down: 1, border: 1 }
+import ./helpers { uneven_ring }
 
 test "a patch that overlaps its neighbor shows in the new column alone" {
-  expect describe(Comparison.of(faulty.wide_patch, ring)) == """
+  expect describe(Comparison.of(faulty.wide_patch, uneven_ring)) == """
     13x2 3x1 --border 1                           old     new
     cells in the heaviest patch                    10      14
     cells in the lightest patch                     8       8
@@ -27,7 +25,7 @@ test "a patch that overlaps its neighbor shows in the new column alone" {
 
 // The old and new figures of the row that has this title.
 fn figures(mistake: Faulty, title: Str) -> List<Text>? {
-  text = describe(Comparison.of(mistake, ring))
+  text = describe(Comparison.of(mistake, uneven_ring))
   line = try text.lines().first_where(line => line.starts_with(title))
   line.trim_prefix(title).words().map(word => "{word}")
 }
@@ -42,7 +40,8 @@ test "each fault is counted in its own row" {
 }
 
 test "the old gaps and the new each name their own first rank" {
-  text = describe(Comparison.of(faulty.foreign_receive, Layout { ..ring, columns: 5, border: 2 }))
+  text =
+    describe(Comparison.of(faulty.foreign_receive, Layout { ..uneven_ring, columns: 5, border: 2 }))
   expect text.lines().last_items(3) == [
     "Patches whose old border has gaps: 3 of 3, starting with rank 0",
     "Patches whose new border has gaps: 1 of 3, starting with rank 1",

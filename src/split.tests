@@ -27,14 +27,7 @@ test "a direction that divides evenly has the C module's boundaries, whatever th
 }
 
 test "a grid that divides evenly has the C module's patches and owners" (small: Small) {
-  layout = Layout {
-    columns: small.columns * small.across,
-    rows: small.rows * small.down,
-    across: small.across,
-    down: small.down,
-    border: 0,
-  }
-
+  layout = Layout { ..small.even_layout(), border: 0 }
   for rank in 0..layout.patch_count() { expect patch(layout, rank) == Legacy.patch(layout, rank) }
   for row in 0..layout.rows {
     expect List.filled_by(layout.columns, column => owner(layout, column, row))

@@ -2,7 +2,7 @@ import ./comparison { Load }
 import ./exchange { Exchange }
 import ./faulty { Faulty }
 import ./formulas { New, Old }
-import ./helpers { Small }
+import ./helpers { Small, even_ring, uneven_ring }
 import ./layout { Count }
 import ./ownership { Ownership }
 
@@ -146,17 +146,14 @@ test "on the largest grids, one cell decides between two loads" {
     == "{worst.layout}"
 }
 
-const ring = Layout { columns: 13, rows: 2, across: 3, down: 1, border: 1 }
-
 // Only faulty formulas can overload a patch of such a grid.
 test "a layout that divides evenly competes for the heaviest new load, unless they all do" {
-  even = Layout { ..ring, columns: 12 }
   var summary = Summary.new()
-  summary.add(Comparison.of(faulty.wide_patch, even))
+  summary.add(Comparison.of(faulty.wide_patch, even_ring))
   expect named(summary, "Heaviest new") is none
 
-  summary.add(Comparison.of(New {}, ring))
-  expect named(summary, "Heaviest new") == "{even}"
+  summary.add(Comparison.of(New {}, uneven_ring))
+  expect named(summary, "Heaviest new") == "{even_ring}"
 }
 
 test "a layout's line names each fault of the new formulas" {
@@ -170,17 +167,17 @@ test "a layout's line names each fault of the new formulas" {
     ),
   )
 
-  expect line(Comparison.of(mistake, ring))
+  expect line(Comparison.of(mistake, uneven_ring))
     == "13x2 3x1 --border 1: old has no faults; new has {faults}"
 }
 
 test "a summary counts the new formulas' faults apart from the old, and names their worst" {
   var summary = Summary.new()
-  summary.add(Comparison.of(faulty.narrow_patch, ring))
-  summary.add(Comparison.of(faulty.wide_patch, Layout { ..ring, rows: 3 }))
-  summary.add(Comparison.of(faulty.foreign_receive, Layout { ..ring, columns: 12 }))
-  summary.add(Comparison.of(Old {}, Layout { ..ring, columns: 14 }))
-  summary.add(Comparison.of(New {}, Layout { ..ring, columns: 5, border: 2 }))
+  summary.add(Comparison.of(faulty.narrow_patch, uneven_ring))
+  summary.add(Comparison.of(faulty.wide_patch, Layout { ..uneven_ring, rows: 3 }))
+  summary.add(Comparison.of(faulty.foreign_receive, even_ring))
+  summary.add(Comparison.of(Old {}, Layout { ..uneven_ring, columns: 14 }))
+  summary.add(Comparison.of(New {}, Layout { ..uneven_ring, columns: 5, border: 2 }))
   expect summary.describe() == """
     layouts, of 5, with   old  new
     uneven loads            2    3
