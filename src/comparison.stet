@@ -171,39 +171,29 @@ pub fn Comparison.of<F: Formulas>(replacement: F, layout: Layout) -> Comparison 
   }
 }
 
-// A grid that divides evenly has to keep its patches, and its border lists too if they were right.
-pub fn Comparison.has_needless_change(self) -> Bool {
-  @layout.divides_evenly()
-    and (@changed_patches > 0 or (@changed_lists > 0 and not @before.has_faulty_lists()))
+// **Needless changes.** A grid that divides evenly has to keep its patches. It has to keep its
+// border lists too, unless the old ones had a fault, which is any fault but loads and owners. Other
+// grids may change freely.
+spec fn Comparison.changes_what_should_stay(self) -> Bool {
+  divides_evenly = @layout.columns % @layout.across == 0 and @layout.rows % @layout.down == 0
+  old_lists_had_a_fault = any fault: Fault {
+    @before.shows(fault) and fault is not :uneven_load | :wrong_owners
+  }
+
+  divides_evenly and (@changed_patches > 0 or (@changed_lists > 0 and not old_lists_had_a_fault))
 }
 
-// Only the replacement is judged. The old module's faults are expected.
 pub fn Comparison.passes(self) -> Bool {
-  claim result == (not @has_needless_change() and every fault: Fault { not @now.shows(fault) })
-
-  // Nobody is told to adopt formulas that move a boundary of a grid that divides evenly, or that
-  // change its lists when they had no missing cell, stray cell or unmatched message.
-  claim if result and @layout.columns % @layout.across == 0 and @layout.rows % @layout.down == 0 {
-    @changed_patches <= 0
-      and (@changed_lists <= 0
-        or @before.exchange.missing > 0
-        or @before.exchange.stray > 0
-        or @before.exchange.unmatched > 0)
-  }
-
-  // Nor are faultless formulas turned down for changing a grid that doesn't divide evenly.
-  claim if @layout.columns % @layout.across != 0 or @layout.rows % @layout.down != 0 {
-    result == every fault: Fault { not @now.shows(fault) }
-  }
-
-  // Nor, if they keep the boundaries, for any fault in the old border lists.
-  claim every old_fault: Fault {
-    if @before.shows(old_fault) and old_fault is not :uneven_load | :wrong_owners {
-      if @changed_patches <= 0 {
-        result == every fault: Fault { not @now.shows(fault) }
-      }
-    }
-  }
+  // **Verdict.** The replacement passes exactly when it has no fault, and makes no needless change.
+  // The old module's faults are expected, and never count against it.
+  claim result == (not @changes_what_should_stay() and every fault: Fault { not @now.shows(fault) })
 
   @now.faults().is_empty() and not @has_needless_change()
+}
+
+pub fn Comparison.has_needless_change(self) -> Bool {
+  claim result == @changes_what_should_stay()
+
+  @layout.divides_evenly()
+    and (@changed_patches > 0 or (@changed_lists > 0 and not @before.has_faulty_lists()))
 }
