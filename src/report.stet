@@ -4,14 +4,13 @@ import ./comparison { Audit, Comparison }
 import ./layout { Layout }
 
 // How much more than an even share the heaviest patch has, in percent. The rest wait for it.
-pub fn overload(layout: Layout, audit: Audit) -> F64 {
+pub fn overload(layout: Layout, audit: Audit) -> Text {
   share = F64(layout.cell_count()) / F64(layout.patch_count())
-  100.0 * (F64(audit.load.heaviest) - share) / share
+  percent = 100.0 * (F64(audit.load.heaviest) - share) / share
+  "+{percent.to_fixed(1)}%"
 }
 
 pub fn with_commas(total: i128) -> Text { "{total}".with_commas() }
-
-pub fn percent(value: F64) -> Text { "+{value.to_fixed(1)}%" }
 
 // Each row has a title, the old figure and the new one.
 pub fn old_and_new(title: Str, rows: [List<Text>]) -> Text {
@@ -38,7 +37,7 @@ pub fn describe(found: Comparison) -> Text {
   var text = old_and_new("{layout}", [
     count_row(found, "cells in the heaviest patch", audit => audit.load.heaviest),
     count_row(found, "cells in the lightest patch", audit => audit.load.lightest),
-    row(found, "heaviest, over an even share", audit => percent(overload(layout, audit))),
+    row(found, "heaviest, over an even share", audit => overload(layout, audit)),
     row(found, "loads", audit => if audit.load.is_uneven { "uneven" } else { "even" }),
     count_row(found, "cells not in their owner's patch", audit => audit.ownership.unowned),
     count_row(found, "cells in a patch that isn't their owner's", audit => audit.ownership.surplus),

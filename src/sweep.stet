@@ -2,54 +2,31 @@
 import ./comparison { Audit, Comparison, Fault }
 import ./layout { Layout }
 import ./report
-import ./trial { Trial, has_greater_load, is_first_worst, loads_are_ordered, misses_more }
+import ./trial { Ranking, Trial }
 
 // The totals for one set of formulas.
 type Tally {
   layouts_with: Map<Fault, Int> = Map(),
-  most_overloaded: Trial? = none,
+  most_uneven: Trial? = none,
   most_missing: Trial? = none,
+  heaviest: Trial? = none,                          // whether or not its loads are called uneven
   trials: ProofOnly<List<Trial>> = proof_only([]),  // all that were added, in order
 }
   claim every fault: Fault {
     (@layouts_with.get(fault) else 0)
       == min(@trials.count(trial => trial.audit.shows(fault)), Int.max_value())
   }
-  claim is_first_worst(
-    @most_overloaded,
-    @trials,
-    trial => trial.audit.has(:uneven_load),
-    has_greater_load,
-  )
-  claim is_first_worst(
-    @most_missing,
-    @trials,
-    trial => trial.audit.has(:missing_cells),
-    misses_more,
-  )
+  claim Ranking.uneven_load.picks(@most_uneven, @trials)
+  claim Ranking.missing_cells.picks(@most_missing, @trials)
+  claim Ranking.any_load.picks(@heaviest, @trials)
 
 fn Tally.add(edit self, trial: Trial) {
   claim @trials == old @trials + [trial]
 
   count_each(edit @layouts_with, trial.audit.faults())
-
-  // The first layout wins a tie.
-  if trial.audit.has(:uneven_load)
-      and (@most_overloaded is not some(worst) or trial.outweighs(worst)) {
-    // What outweighs the worst so far outweighs them all.
-    prove every earlier in @trials {
-      if earlier.audit.has(:uneven_load) { has_greater_load(trial, earlier) }
-    } by {
-      loads_are_ordered(trial, @most_overloaded else trial, earlier)
-    }
-
-    @most_overloaded = trial
-  }
-
-  if trial.audit.exchange.missing > (@most_missing?.audit.exchange.missing else 0) {
-    @most_missing = trial
-  }
-
+  Ranking.uneven_load.keep_worst(edit @most_uneven, trial, @trials)
+  Ranking.missing_cells.keep_worst(edit @most_missing, trial, @trials)
+  Ranking.any_load.keep_worst(edit @heaviest, trial, @trials)
   @trials = proof_only(@trials + [trial])
 }
 
@@ -66,9 +43,8 @@ fn Tally.count(self, fault: Fault) -> Text { (@layouts_with.get(fault) else 0).w
 
 fn Tally.worst_cases(self, age: Str) -> Text {
   var text = ""
-  if @most_overloaded is some(Trial { layout, audit }) {
-    overload = report.overload(layout, audit)
-    text += "Most uneven {age} load: {report.percent(overload)}, in {layout}\n"
+  if @most_uneven is some(Trial { layout, audit }) {
+    text += "Most uneven {age} load: {report.overload(layout, audit)}, in {layout}\n"
   }
 
   if @most_missing is some(Trial { layout, audit }) {
@@ -87,12 +63,10 @@ pub type Summary {
   failures: Int = 0,
   before: Tally = Tally {},
   now: Tally = Tally {},
-  heaviest_now: Trial? = none,  // whether or not its loads are called uneven
 }
   claim 0 <= @failures
   claim @before.trials.size == @compared and @now.trials.size == @compared
   claim @even_grids == @now.trials.count(trial => trial.layout.divides_evenly())
-  claim is_first_worst(@heaviest_now, @now.trials, _ => true, has_greater_load)
 
 pub fn Summary.new() -> Summary {
   claim result.passes() and result.compared == 0
@@ -115,18 +89,7 @@ pub fn Summary.add(edit self, found: Comparison) {
   if found.has_needless_change() { @needless_changes += 1 }
   if not found.passes() { @failures += 1 }
   @before.add(Trial { layout: found.layout, audit: found.before })
-
-  trial = Trial { layout: found.layout, audit: found.now }
-  if @heaviest_now is not some(heaviest) or trial.outweighs(heaviest) {
-    // What outweighs the heaviest so far outweighs them all.
-    prove every earlier in @now.trials { has_greater_load(trial, earlier) } by {
-      loads_are_ordered(trial, @heaviest_now else trial, earlier)
-    }
-
-    @heaviest_now = trial
-  }
-
-  @now.add(trial)
+  @now.add(Trial { layout: found.layout, audit: found.now })
 }
 
 pub fn Summary.describe(self) -> Text {
@@ -140,8 +103,11 @@ pub fn Summary.describe(self) -> Text {
   text += "Layouts that divide evenly: {@even_grids.with_commas()}, "
   text += "of which {@needless_changes.with_commas()} changed needlessly\n"
   text += @before.worst_cases("old") + @now.worst_cases("new")
-  if @even_grids < @compared and @heaviest_now is some(Trial { layout, audit }) {
-    text += "Heaviest new load: {report.percent(report.overload(layout, audit))}, in {layout}\n"
+
+  // If every layout divides evenly, each patch has just its share, so none is worth naming.
+  all_divide_evenly = @even_grids == @compared
+  if not all_divide_evenly and @now.heaviest is some(Trial { layout, audit }) {
+    text += "Heaviest new load: {report.overload(layout, audit)}, in {layout}\n"
   }
 
   text + report.verdict(@passes())
@@ -152,7 +118,7 @@ fn findings(layout: Layout, audit: Audit) -> Text {
 
   audit.faults()
     .map(fault => match fault {
-      :uneven_load => "{fault.title} ({report.percent(report.overload(layout, audit))})"
+      :uneven_load => "{fault.title} ({report.overload(layout, audit)})"
       :missing_cells => "{fault.title} ({report.with_commas(audit.exchange.missing)})"
       :stray_cells | :unmatched_messages | :wrong_owners => "{fault.title}"
     })
