@@ -17,13 +17,13 @@ data Neighbor { rank: Int, laps: Int }
 spec fn Neighbor.x(self, layout: Layout) -> Int { @rank % layout.across + @laps * layout.across }
 spec fn Neighbor.y(self, layout: Layout) -> Int { @rank / layout.across }
 
-// Whether some of `from`'s cells, moved east by `laps`, are in the border of `to`.
-spec fn is_in_reach(layout: Layout, from: Int, to: Int, laps: Int) -> Bool {
-  if not layout.has_rank(from) or not layout.has_rank(to) { return false }
-  if from == to and laps == 0 { return false }
+// Whether some of the sender's cells, moved east by `laps`, are in the receiver's border.
+spec fn is_in_reach(layout: Layout, sender: Int, receiver: Int, laps: Int) -> Bool {
+  if not layout.has_rank(sender) or not layout.has_rank(receiver) { return false }
+  if sender == receiver and laps == 0 { return false }
 
-  source = split.patch(layout, from)
-  target = split.patch(layout, to)
+  source = split.patch(layout, sender)
+  target = split.patch(layout, receiver)
   source.columns.start + laps * layout.columns < target.columns.end + layout.border
     and target.columns.start - layout.border < source.columns.end + laps * layout.columns
     and source.rows.start < target.rows.end + layout.border
@@ -32,10 +32,10 @@ spec fn is_in_reach(layout: Layout, from: Int, to: Int, laps: Int) -> Bool {
 
 // Whether this is one of the messages of the whole exchange.
 spec fn is_due(layout: Layout, transfer: Transfer) -> Bool {
-  if not is_in_reach(layout, transfer.from, transfer.to, transfer.laps) { return false }
+  if not is_in_reach(layout, transfer.sender, transfer.receiver, transfer.laps) { return false }
 
-  source = split.patch(layout, transfer.from)
-  target = split.patch(layout, transfer.to)
+  source = split.patch(layout, transfer.sender)
+  target = split.patch(layout, transfer.receiver)
   shift = transfer.laps * layout.columns
   cells = transfer.cells
   cells.columns.start == max(source.columns.start, target.columns.start - layout.border - shift)
@@ -108,15 +108,15 @@ fn neighbors(layout: Layout, rank: Int) -> List<Neighbor> {
   found
 }
 
-fn between(layout: Layout, from: Int, to: Int, laps: Int) -> Transfer {
-  require layout.has_rank(from), layout.has_rank(to)
+fn between(layout: Layout, sender: Int, receiver: Int, laps: Int) -> Transfer {
+  require layout.has_rank(sender), layout.has_rank(receiver)
   proved require -2 * max_count <= laps <= 2 * max_count
 
-  claim result.from == from and result.to == to and result.laps == laps
-  claim if is_in_reach(layout, from, to, laps) { is_due(layout, result) }
+  claim result.sender == sender and result.receiver == receiver and result.laps == laps
+  claim if is_in_reach(layout, sender, receiver, laps) { is_due(layout, result) }
 
-  reach = split.patch(layout, to).grown(layout.border).moved_east(-laps * layout.columns)
-  Transfer { from, to, cells: split.patch(layout, from).overlap(reach), laps }
+  reach = split.patch(layout, receiver).grown(layout.border).moved_east(-laps * layout.columns)
+  Transfer { sender, receiver, cells: split.patch(layout, sender).overlap(reach), laps }
 }
 
 pub fn sends(layout: Layout, rank: Int) -> List<Transfer> {
@@ -124,7 +124,7 @@ pub fn sends(layout: Layout, rank: Int) -> List<Transfer> {
 
   claim never panics
   claim every transfer: Transfer {
-    result.has(transfer) == (transfer.from == rank and is_due(layout, transfer))
+    result.has(transfer) == (transfer.sender == rank and is_due(layout, transfer))
   }
 
   claim is_distinct(result)
@@ -135,9 +135,9 @@ pub fn sends(layout: Layout, rank: Int) -> List<Transfer> {
   prove every neighbor in found { is_in_reach(layout, rank, neighbor.rank, -neighbor.laps) }
   messages = found.map(neighbor => between(layout, rank, neighbor.rank, -neighbor.laps))
   prove every transfer: Transfer {
-    if transfer.from == rank and is_due(layout, transfer) { messages.has(transfer) }
+    if transfer.sender == rank and is_due(layout, transfer) { messages.has(transfer) }
   } by {
-    prove found.has(Neighbor { rank: transfer.to, laps: -transfer.laps })
+    prove found.has(Neighbor { rank: transfer.receiver, laps: -transfer.laps })
   }
 
   messages
@@ -148,7 +148,7 @@ pub fn receives(layout: Layout, rank: Int) -> List<Transfer> {
 
   claim never panics
   claim every transfer: Transfer {
-    result.has(transfer) == (transfer.to == rank and is_due(layout, transfer))
+    result.has(transfer) == (transfer.receiver == rank and is_due(layout, transfer))
   }
 
   claim is_distinct(result)
@@ -162,13 +162,15 @@ pub proof fn sends_match_receives(layout: Layout, rank: Int) {
   require layout.has_rank(rank)
 
   claim every sent in sends(layout, rank) {
-    sent.from == rank and layout.has_rank(sent.to) and receives(layout, sent.to).has(sent)
+    sent.sender == rank
+      and layout.has_rank(sent.receiver)
+      and receives(layout, sent.receiver).has(sent)
   }
 
   claim every awaited in receives(layout, rank) {
-    awaited.to == rank
-      and layout.has_rank(awaited.from)
-      and sends(layout, awaited.from).has(awaited)
+    awaited.receiver == rank
+      and layout.has_rank(awaited.sender)
+      and sends(layout, awaited.sender).has(awaited)
   }
 }
 
@@ -177,8 +179,8 @@ pub proof fn sends_match_receives(layout: Layout, rank: Int) {
 pub proof fn tags_are_unique(layout: Layout, rank: Int) {
   require layout.has_rank(rank)
 
-  claim is_distinct(sends(layout, rank).map(message => (message.to, message.laps)))
-  claim is_distinct(receives(layout, rank).map(message => (message.from, message.laps)))
+  claim is_distinct(sends(layout, rank).map(message => (message.receiver, message.laps)))
+  claim is_distinct(receives(layout, rank).map(message => (message.sender, message.laps)))
 }
 
 // Whether a position is outside the patch, between the poles, and at most `border` cells away in
@@ -204,7 +206,7 @@ pub proof fn border_is_filled_once(layout: Layout, rank: Int, column: Int, row: 
 
   claim every i, message in messages {
     if fills(layout, message, column, row) {
-      message.from == split.owner(layout, column, row)
+      message.sender == split.owner(layout, column, row)
         and message.laps == column.floor_div(layout.columns)
         and every earlier in messages[..i] { not fills(layout, earlier, column, row) }
     }
@@ -213,7 +215,7 @@ pub proof fn border_is_filled_once(layout: Layout, rank: Int, column: Int, row: 
   prove every message in messages {
     if fills(layout, message, column, row) {
       is_in_border(layout, rank, column, row)
-        and message.from == split.owner(layout, column, row)
+        and message.sender == split.owner(layout, column, row)
         and message.laps == column.floor_div(layout.columns)
     }
   } by {
@@ -235,8 +237,8 @@ spec fn is_new(inbox: Inbox) -> Bool {
     and receives(inbox.layout, inbox.rank) returns _
     and inbox.messages == receives(inbox.layout, inbox.rank)
     and every at, message in inbox.messages {
-      inbox.layout.has_rank(message.from)
-        and inbox.senders[at] == split.patch(inbox.layout, message.from)
+      inbox.layout.has_rank(message.sender)
+        and inbox.senders[at] == split.patch(inbox.layout, message.sender)
     }
 }
 
@@ -262,8 +264,8 @@ proof fn comes_from_the_owner(layout: Layout, message: Transfer, column: Int, ro
   require is_due(layout, message), fills(layout, message, column, row)
 
   claim message.laps == column.floor_div(layout.columns)
-  claim message.from == split.owner(layout, column, row)
-  claim is_in_border(layout, message.to, column, row)
+  claim message.sender == split.owner(layout, column, row)
+  claim is_in_border(layout, message.receiver, column, row)
 }
 
 // A neighbor's cells, moved by its laps, are those that the axes give for its x and y.

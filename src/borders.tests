@@ -4,18 +4,18 @@ import ./legacy { Legacy }
 test "a border reaches past patches that are thinner than it" {
   thin = Layout { columns: 10, rows: 1, across: 5, down: 1, border: 3 }
   expect receives(thin, 0) == [
-    Transfer { from: 3, to: 0, cells: rect(7, 8, 0, 1), laps: -1 },
-    Transfer { from: 4, to: 0, cells: rect(8, 10, 0, 1), laps: -1 },
-    Transfer { from: 1, to: 0, cells: rect(2, 4, 0, 1), laps: 0 },
-    Transfer { from: 2, to: 0, cells: rect(4, 5, 0, 1), laps: 0 },
+    Transfer { sender: 3, receiver: 0, cells: rect(7, 8, 0, 1), laps: -1 },
+    Transfer { sender: 4, receiver: 0, cells: rect(8, 10, 0, 1), laps: -1 },
+    Transfer { sender: 1, receiver: 0, cells: rect(2, 4, 0, 1), laps: 0 },
+    Transfer { sender: 2, receiver: 0, cells: rect(4, 5, 0, 1), laps: 0 },
   ]
 }
 
 test "a patch that circles the globe is its own neighbor on both sides" {
   band = Layout { columns: 8, rows: 4, across: 1, down: 1, border: 2 }
   expect sends(band, 0) == [
-    Transfer { from: 0, to: 0, cells: rect(0, 2, 0, 4), laps: 1 },
-    Transfer { from: 0, to: 0, cells: rect(6, 8, 0, 4), laps: -1 },
+    Transfer { sender: 0, receiver: 0, cells: rect(0, 2, 0, 4), laps: 1 },
+    Transfer { sender: 0, receiver: 0, cells: rect(6, 8, 0, 4), laps: -1 },
   ]
 }
 
@@ -35,6 +35,6 @@ test "the limits of every number" {
     == [(rect(0, billion, 0, billion), -1), (rect(0, billion, 0, billion), 1)]
 
   slivers = Layout { ..globe, across: billion, border: 1 }
-  expect sends(slivers, billion - 1).map(each => (each.to, each.laps))
+  expect sends(slivers, billion - 1).map(each => (each.receiver, each.laps))
     == [(billion - 2, 0), (0, -1)]
 }

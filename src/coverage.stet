@@ -74,7 +74,7 @@ fn find_gaps(inbox: Inbox, take whole: List<Rect>) -> List<Rect> {
     invariant are_gaps_after(inbox, at, gaps)
 
     sender = inbox.senders[at] else continue
-    if message.to != inbox.rank { continue }
+    if message.receiver != inbox.rank { continue }
 
     owned = Transfer { ..message, cells: message.cells.overlap(sender) }
     gaps = cut_out(gaps, owned.destination(inbox.layout))

@@ -45,8 +45,8 @@ test "it agrees with a count of single cells" (small: Small, pick: u8) {
   expect found.gaps.is_empty() and found.stray == 0
 }
 
-const from_west = Transfer { from: 2, to: 0, cells: rect(11, 12, 0, 2), laps: -1 }
-const from_east = Transfer { from: 1, to: 0, cells: rect(4, 5, 0, 2), laps: 0 }
+const from_west = Transfer { sender: 2, receiver: 0, cells: rect(11, 12, 0, 2), laps: -1 }
+const from_east = Transfer { sender: 1, receiver: 0, cells: rect(4, 5, 0, 2), laps: 0 }
 
 fn check_ring(received: [Transfer]) -> Coverage {
   check(Inbox.of(even_ring, 0, received, rank => New {}.patch(even_ring, rank)))
@@ -60,9 +60,9 @@ test "a message that's repeated is stray" {
 test "a wrong message fills nothing" {
   wrong = each(
     Transfer { ..from_west, laps: 0 },
-    Transfer { ..from_west, from: 1 },
-    Transfer { ..from_west, from: 3 },
-    Transfer { ..from_west, to: 1 },
+    Transfer { ..from_west, sender: 1 },
+    Transfer { ..from_west, sender: 3 },
+    Transfer { ..from_west, receiver: 1 },
   )
 
   expect check_ring([wrong, from_east])

@@ -20,7 +20,7 @@ pub spec fn inbox_at(layout: Layout, patches: [Rect], all: [Lists], rank: Int) -
   require 0 <= rank < patches.size, rank < all.size
 
   messages = all[rank].receives
-  senders = messages.map(message => patches.get(message.from))
+  senders = messages.map(message => patches.get(message.sender))
   Inbox { layout, rank, own: patches[rank], messages, senders }
 }
 

@@ -100,8 +100,8 @@ fn Damage.apply(self, edit messages: List<Transfer>, at: Int) {
   match self {
     :dropped => _ = messages.remove(at)
     :doubled => messages.push(messages[at])
-    :wrong_sender => messages[at].from += 1
-    :wrong_receiver => messages[at].to += 1
+    :wrong_sender => messages[at].sender += 1
+    :wrong_receiver => messages[at].receiver += 1
     :taller => messages[at].cells.rows.end += 1
     :on_another_lap => messages[at].laps += 1
   }

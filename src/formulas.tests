@@ -8,7 +8,7 @@ const billion = 1_000_000_000
 // An extra owner could make up for a wrong one, and a huge number could overflow a total.
 test "an answer from the C module that can't be checked stops the program" {
   sim.allow_panics(4)
-  message = Transfer { from: 1, to: 0, cells: rect(0, billion, 0, billion), laps: 0 }
+  message = Transfer { sender: 1, receiver: 0, cells: rect(0, billion, 0, billion), laps: 0 }
 
   Legacy.patch.answer_next(rect(0, billion + 1, 0, 2))
   expect tasks.isolated(() => Old {}.patch(halves, 0)) fails tasks.StopReport(_)

@@ -30,8 +30,8 @@ pub fn Inbox.of(
 
   claim result.is_in_range()
 
-  senders: List<Rect?> = messages.map(message => if layout.has_rank(message.from) {
-    some(patch_of(message.from))
+  senders: List<Rect?> = messages.map(message => if layout.has_rank(message.sender) {
+    some(patch_of(message.sender))
   } else {
     none
   })
@@ -57,7 +57,7 @@ pub spec fn Inbox.needs(self, column: Int, row: Int) -> Bool {
 pub spec fn Inbox.delivers(self, at: Int, column: Int, row: Int) -> Bool {
   message = @messages.get(at) else return false
   some(some(sender)) = @senders.get(at) else return false
-  message.to == @rank
+  message.receiver == @rank
     and fills(@layout, message, column, row)
     and region_of(sender).has(column - message.laps * @layout.columns, row)
 }

@@ -102,11 +102,11 @@ fn print_sends(layout: Layout, messages: [Transfer]) {
   proved require every message in messages { message.is_in_range() }
 
   claim io.printed() == messages.flat_map(message => {
-    "send to rank {message.to}: ".bytes + written_contents(layout, message) + "\n".bytes
+    "send to rank {message.receiver}: ".bytes + written_contents(layout, message) + "\n".bytes
   })
 
   for message in messages {
-    Console.print("send to rank {message.to}: {contents(layout, message)}")
+    Console.print("send to rank {message.receiver}: {contents(layout, message)}")
   }
 }
 
@@ -114,11 +114,11 @@ fn print_receives(layout: Layout, messages: [Transfer]) {
   proved require every message in messages { message.is_in_range() }
 
   claim io.printed() == messages.flat_map(message => {
-    "receive from rank {message.from}: ".bytes + written_contents(layout, message) + "\n".bytes
+    "receive from rank {message.sender}: ".bytes + written_contents(layout, message) + "\n".bytes
   })
 
   for message in messages {
-    Console.print("receive from rank {message.from}: {contents(layout, message)}")
+    Console.print("receive from rank {message.sender}: {contents(layout, message)}")
   }
 }
 

@@ -17,7 +17,7 @@ static TransferList to_transfers(const struct decomp_message *messages, int coun
   TransferList transfers = {0};
   for (int i = 0; i < count; i++) {
     struct decomp_message m = messages[i];
-    stet_push(&transfers, (Transfer){.from = m.from, .to = m.to, .cells = to_rect(m.cells), .laps = m.laps});
+    stet_push(&transfers, (Transfer){.sender = m.from, .receiver = m.to, .cells = to_rect(m.cells), .laps = m.laps});
   }
   return transfers;
 }

@@ -22,25 +22,45 @@ test "the largest layout fits the module's ints" {
   last = billion - 1
   expect Legacy.patch(layout, last) == Rect { columns: span(0, billion), rows: span(last, billion) }
   expect Legacy.owners(layout, span(last, billion), last) == [last]
-  expect Legacy.receives(layout, last).map(each => each.from)
+  expect Legacy.receives(layout, last).map(each => each.sender)
     == [last - 1, last - 1, last - 1, last, last]
 }
 
 test "a border wraps around in longitude" {
   expect Legacy.receives(even_ring, 0) == [
-    Transfer { from: 2, to: 0, cells: Rect { columns: span(11, 12), rows: span(0, 2) }, laps: -1 },
-    Transfer { from: 1, to: 0, cells: Rect { columns: span(4, 5), rows: span(0, 2) }, laps: 0 },
+    Transfer {
+      sender: 2,
+      receiver: 0,
+      cells: Rect { columns: span(11, 12), rows: span(0, 2) },
+      laps: -1,
+    },
+    Transfer {
+      sender: 1,
+      receiver: 0,
+      cells: Rect { columns: span(4, 5), rows: span(0, 2) },
+      laps: 0,
+    },
   ]
 
   expect Legacy.sends(even_ring, 0) == [
-    Transfer { from: 0, to: 2, cells: Rect { columns: span(0, 1), rows: span(0, 2) }, laps: 1 },
-    Transfer { from: 0, to: 1, cells: Rect { columns: span(3, 4), rows: span(0, 2) }, laps: 0 },
+    Transfer {
+      sender: 0,
+      receiver: 2,
+      cells: Rect { columns: span(0, 1), rows: span(0, 2) },
+      laps: 1,
+    },
+    Transfer {
+      sender: 0,
+      receiver: 1,
+      cells: Rect { columns: span(3, 4), rows: span(0, 2) },
+      laps: 0,
+    },
   ]
 }
 
 test "a border stops at the poles" {
-  expect Legacy.receives(ten_by_eleven, 1).map(each => each.from) == [0, 2, 3, 4, 5]
-  expect Legacy.sends(ten_by_eleven, 10).map(each => each.to) == [6, 7, 8, 9, 11]
+  expect Legacy.receives(ten_by_eleven, 1).map(each => each.sender) == [0, 2, 3, 4, 5]
+  expect Legacy.sends(ten_by_eleven, 10).map(each => each.receiver) == [6, 7, 8, 9, 11]
 }
 
 test "a border that's wider than a patch still gets only the adjacent ones" {

@@ -52,10 +52,10 @@ pub fn Move.source(self, sender: Int) -> Rect {
 // Whether this is a piece: all that one rank's cells give to another's new patch and border on one
 // lap, and not empty.
 pub spec fn Move.is_due(self, piece: Transfer) -> Bool {
-  if not @has_sender(piece.from) or not @to.has_rank(piece.to) { return false }
+  if not @has_sender(piece.sender) or not @to.has_rank(piece.receiver) { return false }
 
-  source = @source(piece.from)
-  target = split.patch(@to, piece.to)
+  source = @source(piece.sender)
+  target = split.patch(@to, piece.receiver)
   shift = piece.laps * @to.columns
   Rect { columns, rows } = piece.cells
   columns.start == max(source.columns.start, target.columns.start - @to.border - shift)
@@ -69,7 +69,10 @@ pub spec fn Move.is_due(self, piece: Transfer) -> Bool {
 // Whether this is a piece, and one that's left if the move is in place.
 pub spec fn Move.is_needed(self, piece: Transfer) -> Bool {
   @is_due(piece)
-    and (not @is_in_place or piece.from != piece.to or piece.laps != 0 or @shifts(piece.to))
+    and (not @is_in_place
+      or piece.sender != piece.receiver
+      or piece.laps != 0
+      or @shifts(piece.receiver))
 }
 
 // Whether the cells that a rank keeps have other offsets in its new patch.
@@ -83,7 +86,7 @@ spec fn Move.shifts(self, rank: Int) -> Bool {
 
 // By receiver, then first row, then the first column where they're placed.
 pub spec fn Move.precedes(self, a: Transfer, b: Transfer) -> Bool {
-  if a.to != b.to { return a.to < b.to }
+  if a.receiver != b.receiver { return a.receiver < b.receiver }
   if a.cells.rows.start != b.cells.rows.start { return a.cells.rows.start < b.cells.rows.start }
   a.cells.columns.start + a.laps * @to.columns < b.cells.columns.start + b.laps * @to.columns
 }
@@ -105,12 +108,12 @@ spec fn Move.comes_next(self, piece: Transfer) -> Bool {
 // A rank that meets itself around the globe still has to copy those cells into its border. One
 // whose patch starts at another cell afterwards has to copy what it keeps to other offsets.
 fn Move.leaves_out(self, piece: Transfer) -> Bool {
-  require @has_sender(piece.from), @to.has_rank(piece.to)
+  require @has_sender(piece.sender), @to.has_rank(piece.receiver)
 
   @is_in_place
-    and piece.from == piece.to
+    and piece.sender == piece.receiver
     and piece.laps == 0
-    and @source(piece.from).first_cell() == split.patch(@to, piece.to).first_cell()
+    and @source(piece.sender).first_cell() == split.patch(@to, piece.receiver).first_cell()
 }
 
 // A rank's new patch with its border, which may go past the poles.
@@ -120,15 +123,15 @@ fn Move.reach(self, receiver: Int) -> Rect {
   split.patch(@to, receiver).grown(@to.border)
 }
 
-fn Move.piece(self, from: Int, to: Int, laps: Int) -> Transfer {
-  require @has_sender(from), @to.has_rank(to)
+fn Move.piece(self, sender: Int, receiver: Int, laps: Int) -> Transfer {
+  require @has_sender(sender), @to.has_rank(receiver)
   proved require -5 * max_count <= laps <= 5 * max_count
 
-  claim result.from == from and result.to == to and result.laps == laps
-  claim @is_due(result) == @is_in_reach(from, to, laps)
+  claim result.sender == sender and result.receiver == receiver and result.laps == laps
+  claim @is_due(result) == @is_in_reach(sender, receiver, laps)
 
-  wanted = @reach(to).moved_east(-laps * @to.columns)
-  Transfer { from, to, cells: @source(from).overlap(wanted), laps }
+  wanted = @reach(receiver).moved_east(-laps * @to.columns)
+  Transfer { sender, receiver, cells: @source(sender).overlap(wanted), laps }
 }
 
 // The indexes of the patches that a rank receives from. Those along longitude go on for each lap.
@@ -137,14 +140,14 @@ pub fn Move.senders_to(self, receiver: Int) -> Rect {
 
   claim -4 * max_count <= result.columns.start < result.columns.end <= 4 * max_count + 1
   claim 0 <= result.rows.start <= 4 * max_count and 0 <= result.rows.end <= @latitude.patches
-  claim every from in 0..@sender_count() {
+  claim every sender in 0..@sender_count() {
     every laps: Int {
-      @is_in_reach(from, receiver, laps)
-        == (result.columns.start <= @x(from, laps) < result.columns.end
-          and result.rows.start <= @y(from) < result.rows.end)
+      @is_in_reach(sender, receiver, laps)
+        == (result.columns.start <= @x(sender, laps) < result.columns.end
+          and result.rows.start <= @y(sender) < result.rows.end)
     }
   } by {
-    @lies_at_its_indexes(from, laps)
+    @lies_at_its_indexes(sender, laps)
   }
 
   reach = @reach(receiver)
@@ -159,11 +162,11 @@ pub fn Move.for_each_received(self, receiver: Int, visit: fn(Transfer)) {
   require @to.has_rank(receiver)
 
   claim before hand_over(piece, _) {
-    @is_needed(piece) and piece.to == receiver and @comes_next(piece)
+    @is_needed(piece) and piece.receiver == receiver and @comes_next(piece)
   }
 
   claim every piece: Transfer {
-    was_visited(piece) == (@is_needed(piece) and piece.to == receiver)
+    was_visited(piece) == (@is_needed(piece) and piece.receiver == receiver)
   }
 
   Rect { columns: across, rows: down } = @senders_to(receiver)
@@ -172,7 +175,7 @@ pub fn Move.for_each_received(self, receiver: Int, visit: fn(Transfer)) {
       // It has visited the pieces from the senders that come before (x, y).
       invariant every piece: Transfer {
         was_visited(piece)
-          == (@is_needed(piece) and piece.to == receiver and @comes_from_before(piece, x, y))
+          == (@is_needed(piece) and piece.receiver == receiver and @comes_from_before(piece, x, y))
       }
 
       sender = y * @longitude.patches + x.floor_mod(@longitude.patches)
@@ -181,7 +184,7 @@ pub fn Move.for_each_received(self, receiver: Int, visit: fn(Transfer)) {
       next = @piece(sender, receiver, laps)
       prove @is_due(next)
       prove every piece: Transfer {
-        if @is_due(piece) and piece.to == receiver and @comes_from_before(piece, x, y) {
+        if @is_due(piece) and piece.receiver == receiver and @comes_from_before(piece, x, y) {
           @precedes(piece, next)
         }
       } by {
@@ -200,14 +203,14 @@ fn Move.receivers_from(self, sender: Int) -> Rect {
 
   claim -4 * max_count <= result.columns.start < result.columns.end <= 4 * max_count
   claim 0 <= result.rows.start <= 4 * max_count and result.rows.end <= @to.down
-  claim every to in 0..@to.patch_count() {
+  claim every receiver in 0..@to.patch_count() {
     every laps: Int {
-      @is_in_reach(sender, to, laps)
-        == (result.columns.start <= to % @to.across - laps * @to.across < result.columns.end
-          and result.rows.start <= to / @to.across < result.rows.end)
+      @is_in_reach(sender, receiver, laps)
+        == (result.columns.start <= receiver % @to.across - laps * @to.across < result.columns.end
+          and result.rows.start <= receiver / @to.across < result.rows.end)
     }
   } by {
-    receiver_lies_at_its_indexes(@to, to, laps)
+    receiver_lies_at_its_indexes(@to, receiver, laps)
   }
 
   near = @source(sender).grown(@to.border)
@@ -246,19 +249,19 @@ pub fn Move.for_each_sent(self, sender: Int, receivers: Span, visit: fn(Transfer
   // The loops come to every receiver.
   prove every piece: Transfer {
     if @is_sent(piece, sender, receivers) {
-      down.has(piece.to / @to.across)
-        and (runs[0].has(piece.to % @to.across) or runs[1].has(piece.to % @to.across))
+      down.has(piece.receiver / @to.across)
+        and (runs[0].has(piece.receiver % @to.across) or runs[1].has(piece.receiver % @to.across))
     }
   } by {
-    prove @is_in_reach(sender, piece.to, piece.laps)
-    prove (piece.to % @to.across - piece.laps * @to.across).floor_mod(@to.across)
-      == piece.to % @to.across
+    prove @is_in_reach(sender, piece.receiver, piece.laps)
+    prove (piece.receiver % @to.across - piece.laps * @to.across).floor_mod(@to.across)
+      == piece.receiver % @to.across
   }
 
   for y in down.start..down.end {
     // It has visited the pieces for the rows of receivers above this one.
     invariant every piece: Transfer {
-      was_visited(piece) == (@is_sent(piece, sender, receivers) and piece.to / @to.across < y)
+      was_visited(piece) == (@is_sent(piece, sender, receivers) and piece.receiver / @to.across < y)
     }
 
     for at, run in runs {
@@ -287,7 +290,8 @@ pub fn Move.for_each_sent(self, sender: Int, receivers: Span, visit: fn(Transfer
           invariant every piece: Transfer {
             was_visited(piece)
               == (@is_sent(piece, sender, receivers)
-                and (piece.to < receiver or (piece.to == receiver and piece.laps < laps)))
+                and (piece.receiver < receiver
+                  or (piece.receiver == receiver and piece.laps < laps)))
           }
 
           next = @piece(sender, receiver, laps)
@@ -299,12 +303,12 @@ pub fn Move.for_each_sent(self, sender: Int, receivers: Span, visit: fn(Transfer
 }
 
 spec fn Move.is_sent(self, piece: Transfer, sender: Int, receivers: Span) -> Bool {
-  @is_needed(piece) and piece.from == sender and receivers.has(piece.to)
+  @is_needed(piece) and piece.sender == sender and receivers.has(piece.receiver)
 }
 
 // Whether a piece belongs to the whole move, or to one rank's part of it.
 pub spec fn Move.is_listed(self, piece: Transfer, only: Int?) -> Bool {
-  @is_needed(piece) and (only is none or only == piece.from or only == piece.to)
+  @is_needed(piece) and (only is none or only == piece.sender or only == piece.receiver)
 }
 
 // Every piece in order, or just those that one rank sends or receives.
@@ -316,7 +320,7 @@ pub fn Move.for_each(self, only: Int?, visit: fn(Transfer)) {
   rank = only else {
     for receiver in 0..@to.patch_count() {
       invariant every piece: Transfer {
-        was_visited(piece) == (@is_needed(piece) and piece.to < receiver)
+        was_visited(piece) == (@is_needed(piece) and piece.receiver < receiver)
       }
 
       @for_each_received(receiver, visit)
@@ -355,7 +359,7 @@ pub proof fn Move.fills_each_position_once(self, rank: Int, column: Int, row: In
   claim every piece: Transfer {
     if @writes(piece, rank, column, row) {
       piece.laps == column.floor_div(@to.columns) and every sender in 0..@sender_count() {
-        @source(sender).has(column.floor_mod(@to.columns), row) == (sender == piece.from)
+        @source(sender).has(column.floor_mod(@to.columns), row) == (sender == piece.sender)
       }
     }
   }
@@ -363,7 +367,7 @@ pub proof fn Move.fills_each_position_once(self, rank: Int, column: Int, row: In
   prove every piece: Transfer {
     if @writes(piece, rank, column, row) {
       piece.laps == column.floor_div(@to.columns)
-        and @source(piece.from).has(column.floor_mod(@to.columns), row)
+        and @source(piece.sender).has(column.floor_mod(@to.columns), row)
         and @is_wanted(rank, column, row)
     }
   }
@@ -378,7 +382,7 @@ pub proof fn Move.fills_each_position_once(self, rank: Int, column: Int, row: In
 }
 
 spec fn Move.writes(self, piece: Transfer, rank: Int, column: Int, row: Int) -> Bool {
-  @is_due(piece) and piece.to == rank and fills(@to, piece, column, row)
+  @is_due(piece) and piece.receiver == rank and fills(@to, piece, column, row)
 }
 
 // Whether a position of a rank's new patch or border has the right cell if nothing is written
@@ -399,11 +403,12 @@ spec fn Move.is_already_right(self, rank: Int, column: Int, row: Int) -> Bool {
 // is already right, however the model finds its cells. Without `is_in_place`, none is.
 pub proof fn Move.leaves_out_just_what_is_there(self, piece: Transfer, column: Int, row: Int) {
   require Int.min_value() <= column <= Int.max_value(), Int.min_value() <= row <= Int.max_value()
-  require @to.has_rank(piece.to), @writes(piece, piece.to, column, row)
+  require @to.has_rank(piece.receiver), @writes(piece, piece.receiver, column, row)
 
-  claim @is_listed(piece, none) == not (@is_in_place and @is_already_right(piece.to, column, row))
+  claim @is_listed(piece, none)
+    == not (@is_in_place and @is_already_right(piece.receiver, column, row))
 
-  @fills_each_position_once(piece.to, column, row)
+  @fills_each_position_once(piece.receiver, column, row)
 }
 
 // **What travels is kept.** A move in place lists the same traveling pieces, in the same order.
@@ -411,14 +416,14 @@ pub proof fn Move.keeps_what_travels(self, a: Transfer, b: Transfer, only: Int?)
   spec in_place = Move { ..self, is_in_place: true }
   spec whole = Move { ..self, is_in_place: false }
 
-  claim if a.from != a.to { in_place.is_listed(a, only) == whole.is_listed(a, only) }
+  claim if a.sender != a.receiver { in_place.is_listed(a, only) == whole.is_listed(a, only) }
   claim in_place.precedes(a, b) == whole.precedes(a, b)
 }
 
 // **No tags.** Both ranks are told of a piece between them, or neither is. And since each rank's
 // pieces come in the order of `precedes`, two of them can't come one way round and also the other.
 pub proof fn Move.needs_no_tags(self, a: Transfer, b: Transfer) {
-  claim @is_listed(a, a.from) == @is_listed(a, a.to)
+  claim @is_listed(a, a.sender) == @is_listed(a, a.receiver)
   claim not (@precedes(a, b) and @precedes(b, a))
 }
 
@@ -427,10 +432,10 @@ pub proof fn Move.needs_no_tags(self, a: Transfer, b: Transfer) {
 pub proof fn Move.same_patches_give_a_border_exchange(self, rank: Int) {
   require @starts_from(@to), @to.has_rank(rank)
 
-  spec own = Transfer { from: rank, to: rank, cells: split.patch(@to, rank), laps: 0 }
+  spec own = Transfer { sender: rank, receiver: rank, cells: split.patch(@to, rank), laps: 0 }
 
   claim every piece: Transfer {
-    (@is_needed(piece) and piece.to == rank)
+    (@is_needed(piece) and piece.receiver == rank)
       == ((piece == own and not @is_in_place) or borders.receives(@to, rank).has(piece))
   }
 }

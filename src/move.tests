@@ -18,9 +18,9 @@ test "a move to the same patches is each patch itself and its border's messages"
   layout = small.layout()
   pieces = pieces_of(Move(layout, layout))
   for rank in 0..layout.patch_count() {
-    own = Transfer { from: rank, to: rank, cells: split.patch(layout, rank), laps: 0 }
+    own = Transfer { sender: rank, receiver: rank, cells: split.patch(layout, rank), laps: 0 }
     expect pieces.count(piece => piece == own) == 1
-    expect pieces.filter(piece => piece.to == rank and piece != own)
+    expect pieces.filter(piece => piece.receiver == rank and piece != own)
       == borders.receives(layout, rank)
   }
 }
@@ -29,7 +29,8 @@ test "a rank is told of just its own pieces, in the order of the whole move" (sm
   move = Move(small.from(), small.to())
   all = pieces_of(move)
   for rank in 0..max(move.sender_count(), move.to.patch_count()) {
-    expect pieces_of(move, rank) == all.filter(piece => piece.from == rank or piece.to == rank)
+    expect pieces_of(move, rank)
+      == all.filter(piece => piece.sender == rank or piece.receiver == rank)
   }
 }
 
@@ -40,19 +41,21 @@ test "in place, a rank is told of just the cells that it lacks, in order" (small
   all = plain_move.pieces_in_place(New {}.patches(small.from()), small.to())
   expect pieces_of(move) == all
   for rank in 0..max(move.sender_count(), move.to.patch_count()) {
-    expect pieces_of(move, rank) == all.filter(piece => piece.from == rank or piece.to == rank)
+    expect pieces_of(move, rank)
+      == all.filter(piece => piece.sender == rank or piece.receiver == rank)
   }
 }
 
 test "in place, the same pieces travel, in the same order" (small: SmallMove) {
-  expect pieces_of(in_place(small.from(), small.to())).filter(piece => piece.from != piece.to)
-    == pieces_of(Move(small.from(), small.to())).filter(piece => piece.from != piece.to)
+  expect pieces_of(in_place(small.from(), small.to()))
+      .filter(piece => piece.sender != piece.receiver)
+    == pieces_of(Move(small.from(), small.to())).filter(piece => piece.sender != piece.receiver)
 }
 
 test "in place, a move to the same patches is just its borders' messages" (small: Small) {
   layout = small.layout()
   pieces = pieces_of(in_place(layout, layout))
   for rank in 0..layout.patch_count() {
-    expect pieces.filter(piece => piece.to == rank) == borders.receives(layout, rank)
+    expect pieces.filter(piece => piece.receiver == rank) == borders.receives(layout, rank)
   }
 }

@@ -22,7 +22,7 @@ fn expect_pieces_from(sources: [Rect], from: Layout, to: Layout) {
     expect old_pieces(from, to, none, is_in_place) == all
     for rank in 0..max(from.patch_count(), to.patch_count()) {
       expect old_pieces(from, to, rank, is_in_place)
-        == all.filter(piece => piece.from == rank or piece.to == rank)
+        == all.filter(piece => piece.sender == rank or piece.receiver == rank)
     }
   }
 }
@@ -42,7 +42,7 @@ test "a rank's pieces are right when most patches are left unread" {
 
 test "nothing travels on a grid that divides evenly, with no border" (small: Small) {
   layout = Layout { ..small.even_layout(), border: 0 }
-  expect old_pieces(layout, layout, none).all(piece => piece.from == piece.to)
+  expect old_pieces(layout, layout, none).all(piece => piece.sender == piece.receiver)
 }
 
 const nine = Layout { columns: 8, rows: 7, across: 3, down: 3, border: 0 }
@@ -106,5 +106,5 @@ test "a wrong lookup does no harm if the right patches are found anyway" {
   Legacy.owners.answer_next([0])
   Legacy.owners.answer_next([0])
   expect old_pieces(ten, slivers, 15)
-    == [Transfer { from: 7, to: 15, cells: rect(15, 16, 0, 1), laps: 0 }]
+    == [Transfer { sender: 7, receiver: 15, cells: rect(15, 16, 0, 1), laps: 0 }]
 }

@@ -8,8 +8,9 @@ pub data Lists { sends: List<Transfer>, receives: List<Transfer> }
 
 // How many more times a message is in its sender's list than in its receiver's. `all` is by rank.
 pub spec fn excess(all: [Lists], message: Transfer) -> Int {
-  sent = if 0 <= message.from < all.size { all[message.from].sends.count_of(message) } else { 0 }
-  awaited = if 0 <= message.to < all.size { all[message.to].receives.count_of(message) } else { 0 }
+  Transfer { sender, receiver, .. } = message
+  sent = if 0 <= sender < all.size { all[sender].sends.count_of(message) } else { 0 }
+  awaited = if 0 <= receiver < all.size { all[receiver].receives.count_of(message) } else { 0 }
   sent - awaited
 }
 
@@ -17,15 +18,15 @@ pub spec fn excess(all: [Lists], message: Transfer) -> Int {
 pub spec fn misfiled(all: [Lists]) -> Int {
   claim result >= 0
   claim (result == 0) == every rank, lists in all {
-    (every sent in lists.sends { sent.from == rank })
-      and every awaited in lists.receives { awaited.to == rank }
+    (every sent in lists.sends { sent.sender == rank })
+      and every awaited in lists.receives { awaited.receiver == rank }
   }
 
   lists = all.last() else return 0
   rank = all.size - 1
   misfiled(all[..rank])
-    + lists.sends.count(sent => sent.from != rank)
-    + lists.receives.count(awaited => awaited.to != rank)
+    + lists.sends.count(sent => sent.sender != rank)
+    + lists.receives.count(awaited => awaited.receiver != rank)
 }
 
 // Each rank is told only of its own messages, and each message is sent as often as it's awaited.
@@ -67,30 +68,30 @@ pub fn Pairing.add(edit self, rank: Int, lists: Lists) {
 
   for at, message in lists.sends {
     invariant @misfiled + unpaired(@open) <= rank * most_per_rank + at
-    invariant @misfiled == old @misfiled + lists.sends[..at].count(sent => sent.from != rank)
+    invariant @misfiled == old @misfiled + lists.sends[..at].count(sent => sent.sender != rank)
     invariant every other: Transfer {
       (@open.get(other) else 0)
         == excess(@added, other)
-          + if other.from == rank { lists.sends[..at].count_of(other) } else { 0 }
+          + if other.sender == rank { lists.sends[..at].count_of(other) } else { 0 }
     }
 
-    if message.from == rank { adjust(edit @open, message, 1) } else { @misfiled += 1 }
+    if message.sender == rank { adjust(edit @open, message, 1) } else { @misfiled += 1 }
   }
 
   for at, message in lists.receives {
     invariant @misfiled + unpaired(@open) <= rank * most_per_rank + lists.sends.size + at
     invariant @misfiled
       == old @misfiled
-        + lists.sends.count(sent => sent.from != rank)
-        + lists.receives[..at].count(awaited => awaited.to != rank)
+        + lists.sends.count(sent => sent.sender != rank)
+        + lists.receives[..at].count(awaited => awaited.receiver != rank)
     invariant every other: Transfer {
       (@open.get(other) else 0)
         == excess(@added, other)
-          + (if other.from == rank { lists.sends.count_of(other) } else { 0 })
-          - if other.to == rank { lists.receives[..at].count_of(other) } else { 0 }
+          + (if other.sender == rank { lists.sends.count_of(other) } else { 0 })
+          - if other.receiver == rank { lists.receives[..at].count_of(other) } else { 0 }
     }
 
-    if message.to == rank { adjust(edit @open, message, -1) } else { @misfiled += 1 }
+    if message.receiver == rank { adjust(edit @open, message, -1) } else { @misfiled += 1 }
   }
 
   @added = proof_only(@added + [lists])

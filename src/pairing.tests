@@ -6,7 +6,12 @@ type Laps = Int where 0 <= it <= 1
 type Tags = List<(Rank, Rank, Laps)> where it.size <= 8
 
 fn messages(tags: Tags) -> List<Transfer> {
-  tags.map(((from, to, laps)) => Transfer { from, to, cells: rect(0, 1, 0, 1), laps })
+  tags.map(((sender, receiver, laps)) => Transfer {
+    sender,
+    receiver,
+    cells: rect(0, 1, 0, 1),
+    laps,
+  })
 }
 
 test "the unmatched messages are those left when pairs are crossed off" (
@@ -19,13 +24,13 @@ test "the unmatched messages are those left when pairs are crossed off" (
 
   var awaited = List<Transfer>(), left = 0
   for rank, lists in all {
-    awaited.append(lists.receives.filter(message => message.to == rank))
+    awaited.append(lists.receives.filter(message => message.receiver == rank))
     left += lists.sends.size + lists.receives.size
   }
 
   for rank, lists in all {
     for sent in lists.sends {
-      if sent.from == rank and awaited.find(sent) is some(at) {
+      if sent.sender == rank and awaited.find(sent) is some(at) {
         _ = awaited.remove(at)
         left -= 2
       }

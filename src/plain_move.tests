@@ -48,7 +48,7 @@ pub fn pieces(sources: [Rect], to: Layout) -> List<Transfer> {
       }
     }
 
-    for (from, laps), cells in found { all.push(Transfer { from, to: receiver, cells, laps }) }
+    for (sender, laps), cells in found { all.push(Transfer { sender, receiver, cells, laps }) }
   }
 
   all
@@ -58,10 +58,10 @@ pub fn pieces(sources: [Rect], to: Layout) -> List<Transfer> {
 // the same offsets.
 pub fn pieces_in_place(sources: [Rect], to: Layout) -> List<Transfer> {
   pieces(sources, to).filter(piece => {
-    source = sources.get(piece.to) else return true
+    source = sources.get(piece.receiver) else return true
     placed = piece.destination(to)
     source.overlap(placed) != placed
-      or offsets(placed, source) != offsets(placed, split.patch(to, piece.to))
+      or offsets(placed, source) != offsets(placed, split.patch(to, piece.receiver))
   })
 }
 

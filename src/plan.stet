@@ -12,18 +12,18 @@ const header = "sender,receiver,laps,column,row,width,height,from_column,from_ro
 fn list_line(move: Move, piece: Transfer) -> Text {
   proved require piece.is_in_range()
 
-  "rank {piece.from} to rank {piece.to}: {inspect.contents(move.to, piece)}"
+  "rank {piece.sender} to rank {piece.receiver}: {inspect.contents(move.to, piece)}"
 }
 
 fn table_line(move: Move, piece: Transfer) -> Text {
-  require move.has_sender(piece.from), move.to.has_rank(piece.to)
+  require move.has_sender(piece.sender), move.to.has_rank(piece.receiver)
   proved require piece.is_in_range()
 
   cells = piece.cells
   placed = piece.destination(move.to)
-  source = move.source(piece.from)
-  target = split.patch(move.to, piece.to)
-  "{piece.from},{piece.to},{piece.laps},"
+  source = move.source(piece.sender)
+  target = split.patch(move.to, piece.receiver)
+  "{piece.sender},{piece.receiver},{piece.laps},"
     + "{cells.columns.start},{cells.rows.start},{cells.columns.size()},{cells.rows.size()},"
     + "{cells.columns.start - source.columns.start},{cells.rows.start - source.rows.start},"
     + "{placed.columns.start - target.columns.start},{placed.rows.start - target.rows.start}"

@@ -19,7 +19,7 @@ fn Totals.add(edit self, piece: Transfer) {
   cells = piece.cells.area()
   @pieces += 1
   @cells += cells
-  if piece.from != piece.to {
+  if piece.sender != piece.receiver {
     @traveling_pieces += 1
     @traveling_cells += cells
   }

@@ -10,15 +10,15 @@ fn busiest(pieces: [Transfer], rank_of: fn(Transfer) -> Int) -> Text {
 }
 
 fn totals_of(all: [Transfer]) -> Text {
-  traveling = all.filter(piece => piece.from != piece.to)
+  traveling = all.filter(piece => piece.sender != piece.receiver)
   var expected: List<Text> = [
     "Pieces: {all.size.with_commas()}, traveling: {traveling.size.with_commas()}",
     "Cells: {cells_in(all).with_commas()}, traveling: {cells_in(traveling).with_commas()}",
   ]
 
   if not traveling.is_empty() {
-    expected.push("Most cells sent: {busiest(traveling, piece => piece.from)}")
-    expected.push("Most cells received: {busiest(traveling, piece => piece.to)}")
+    expected.push("Most cells sent: {busiest(traveling, piece => piece.sender)}")
+    expected.push("Most cells received: {busiest(traveling, piece => piece.receiver)}")
   }
 
   expected.join("\n")

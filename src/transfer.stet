@@ -3,8 +3,8 @@ import ./layout { Layout, max_count }
 
 // One message of a border exchange. Its sender and its receiver list the same value.
 pub data Transfer {
-  from: Int,
-  to: Int,
+  sender: Int,
+  receiver: Int,
   cells: Rect,  // part of the sender's patch
 
   // A border goes on past the grid's edge, so the one west of column 0 is at column -1. The

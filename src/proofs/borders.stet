@@ -61,8 +61,8 @@ pub proof fn are_small_enough(layout: Layout, rank: Int, messages: List<Transfer
 
   prove every message in messages { is_due(layout, message) }
 
-  senders = messages.map(message => if layout.has_rank(message.from) {
-    some(split.patch(layout, message.from))
+  senders = messages.map(message => if layout.has_rank(message.sender) {
+    some(split.patch(layout, message.sender))
   } else {
     none
   })

@@ -2,41 +2,41 @@
 part of move
 
 // Where a sender is in an endless row of patches, and which row that is.
-spec fn Move.x(self, from: Int, laps: Int) -> Int {
-  from % @longitude.patches + laps * @longitude.patches
+spec fn Move.x(self, sender: Int, laps: Int) -> Int {
+  sender % @longitude.patches + laps * @longitude.patches
 }
 
-spec fn Move.y(self, from: Int) -> Int { from / @longitude.patches }
+spec fn Move.y(self, sender: Int) -> Int { sender / @longitude.patches }
 
 spec fn Move.comes_from_before(self, piece: Transfer, x: Int, y: Int) -> Bool {
-  @y(piece.from) < y or (@y(piece.from) == y and @x(piece.from, piece.laps) < x)
+  @y(piece.sender) < y or (@y(piece.sender) == y and @x(piece.sender, piece.laps) < x)
 }
 
-// Whether some of `from`'s cells, moved east by `laps`, are in the patch or the border of `to`.
-spec fn Move.is_in_reach(self, from: Int, to: Int, laps: Int) -> Bool {
-  if not @has_sender(from) or not @to.has_rank(to) { return false }
+// Whether any of the sender's cells, moved east by `laps`, are in the receiver's patch or border.
+spec fn Move.is_in_reach(self, sender: Int, receiver: Int, laps: Int) -> Bool {
+  if not @has_sender(sender) or not @to.has_rank(receiver) { return false }
 
-  source = @source(from)
-  target = split.patch(@to, to)
+  source = @source(sender)
+  target = split.patch(@to, receiver)
   source.columns.start + laps * @to.columns < target.columns.end + @to.border
     and target.columns.start - @to.border < source.columns.end + laps * @to.columns
     and source.rows.start < target.rows.end + @to.border
     and target.rows.start - @to.border < source.rows.end
 }
 
-proof fn Move.lies_at_its_indexes(self, from: Int, laps: Int) {
-  require @has_sender(from)
+proof fn Move.lies_at_its_indexes(self, sender: Int, laps: Int) {
+  require @has_sender(sender)
 
-  spec cells = @source(from)
+  spec cells = @source(sender)
 
-  claim cells.columns.start + laps * @to.columns == @longitude.boundary(@x(from, laps))
-  claim cells.columns.end + laps * @to.columns == @longitude.boundary(@x(from, laps) + 1)
-  claim cells.rows.start == @latitude.boundary(@y(from))
-  claim cells.rows.end == @latitude.boundary(@y(from) + 1)
-  claim 0 <= @y(from) < @latitude.patches
+  claim cells.columns.start + laps * @to.columns == @longitude.boundary(@x(sender, laps))
+  claim cells.columns.end + laps * @to.columns == @longitude.boundary(@x(sender, laps) + 1)
+  claim cells.rows.start == @latitude.boundary(@y(sender))
+  claim cells.rows.end == @latitude.boundary(@y(sender) + 1)
+  claim 0 <= @y(sender) < @latitude.patches
 
-  @longitude.repeats_each_lap(from % @longitude.patches, laps)
-  @longitude.repeats_each_lap(from % @longitude.patches + 1, laps)
+  @longitude.repeats_each_lap(sender % @longitude.patches, laps)
+  @longitude.repeats_each_lap(sender % @longitude.patches + 1, laps)
 }
 
 proof fn Move.is_the_only_sender_at(self, x: Int, y: Int, sender: Int, laps: Int) {
@@ -46,26 +46,27 @@ proof fn Move.is_the_only_sender_at(self, x: Int, y: Int, sender: Int, laps: Int
 
   claim 0 <= sender < @sender_count() and @x(sender, laps) == x and @y(sender) == y
   claim every piece: Transfer {
-    if @has_sender(piece.from) and @x(piece.from, piece.laps) == x and @y(piece.from) == y {
-      piece.from == sender and piece.laps == laps
+    if @has_sender(piece.sender) and @x(piece.sender, piece.laps) == x and @y(piece.sender) == y {
+      piece.sender == sender and piece.laps == laps
     }
   }
 }
 
 proof fn Move.senders_give_the_order(self, a: Transfer, b: Transfer) {
-  require @is_due(a), @is_due(b), a.to == b.to
-  require @comes_from_before(a, @x(b.from, b.laps), @y(b.from))
+  require @is_due(a), @is_due(b), a.receiver == b.receiver
+  require @comes_from_before(a, @x(b.sender, b.laps), @y(b.sender))
 
   claim @precedes(a, b)
 
-  @lies_at_its_indexes(a.from, a.laps)
-  @lies_at_its_indexes(b.from, b.laps)
-  @latitude.rises(@y(a.from) + 1, @y(b.from))
-  @longitude.rises(@x(a.from, a.laps) + 1, @x(b.from, b.laps))
+  @lies_at_its_indexes(a.sender, a.laps)
+  @lies_at_its_indexes(b.sender, b.laps)
+  @latitude.rises(@y(a.sender) + 1, @y(b.sender))
+  @longitude.rises(@x(a.sender, a.laps) + 1, @x(b.sender, b.laps))
 }
 
 spec fn Move.goes_before(self, piece: Transfer, x: Int, y: Int) -> Bool {
-  piece.to / @to.across < y or (piece.to / @to.across == y and piece.to % @to.across < x)
+  piece.receiver / @to.across < y
+    or (piece.receiver / @to.across == y and piece.receiver % @to.across < x)
 }
 
 proof fn receiver_lies_at_its_indexes(to: Layout, rank: Int, laps: Int) {
@@ -90,9 +91,9 @@ proof fn Move.is_the_only_receiver_at(self, x: Int, y: Int, receiver: Int) {
   claim 0 <= receiver < @to.patch_count()
   claim receiver % @to.across == x and receiver / @to.across == y
   claim every piece: Transfer {
-    if piece.to >= 0 {
-      @goes_before(piece, x, y) == (piece.to < receiver)
-        and @goes_before(piece, x + 1, y) == (piece.to <= receiver)
+    if piece.receiver >= 0 {
+      @goes_before(piece, x, y) == (piece.receiver < receiver)
+        and @goes_before(piece, x + 1, y) == (piece.receiver <= receiver)
     }
   }
 }
