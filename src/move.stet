@@ -51,7 +51,7 @@ pub fn Move.source(self, sender: Int) -> Rect {
 
 // Whether this is a piece: all that one rank's cells give to another's new patch and border on one
 // lap, and not empty.
-pub spec fn Move.is_due(self, piece: Transfer) -> Bool {
+pub spec fn Move.is_piece(self, piece: Transfer) -> Bool {
   if not @has_sender(piece.sender) or not @to.has_rank(piece.receiver) { return false }
 
   source = @source(piece.sender)
@@ -67,8 +67,8 @@ pub spec fn Move.is_due(self, piece: Transfer) -> Bool {
 }
 
 // Whether this is a piece, and one that's left if the move is in place.
-pub spec fn Move.is_needed(self, piece: Transfer) -> Bool {
-  @is_due(piece)
+pub spec fn Move.must_copy(self, piece: Transfer) -> Bool {
+  @is_piece(piece)
     and (not @is_in_place
       or piece.sender != piece.receiver
       or piece.laps != 0
@@ -85,7 +85,7 @@ spec fn Move.shifts(self, rank: Int) -> Bool {
 }
 
 // By receiver, then first row, then the first column where they're placed.
-pub spec fn Move.precedes(self, a: Transfer, b: Transfer) -> Bool {
+pub spec fn Move.is_listed_before(self, a: Transfer, b: Transfer) -> Bool {
   if a.receiver != b.receiver { return a.receiver < b.receiver }
   if a.cells.rows.start != b.cells.rows.start { return a.cells.rows.start < b.cells.rows.start }
   a.cells.columns.start + a.laps * @to.columns < b.cells.columns.start + b.laps * @to.columns
@@ -100,9 +100,9 @@ fn hand_over(piece: Transfer, visit: fn(Transfer)) {
 
 spec fn was_visited(piece: Transfer) -> Bool { hand_over(piece, _) returned _ }
 
-// Nothing precedes itself, so this also means that the piece hasn't come before.
+// Nothing is listed before itself, so this also means that the piece hasn't come before.
 spec fn Move.comes_next(self, piece: Transfer) -> Bool {
-  every hand_over(earlier, _) returned _ { @precedes(earlier, piece) }
+  every hand_over(earlier, _) returned _ { @is_listed_before(earlier, piece) }
 }
 
 // A rank that meets itself around the globe still has to copy those cells into its border. One
@@ -128,7 +128,7 @@ fn Move.piece(self, sender: Int, receiver: Int, laps: Int) -> Transfer {
   proved require -5 * max_count <= laps <= 5 * max_count
 
   claim result.sender == sender and result.receiver == receiver and result.laps == laps
-  claim @is_due(result) == @is_in_reach(sender, receiver, laps)
+  claim @is_piece(result) == @is_in_reach(sender, receiver, laps)
 
   wanted = @reach(receiver).moved_east(-laps * @to.columns)
   Transfer { sender, receiver, cells: @source(sender).overlap(wanted), laps }
@@ -162,11 +162,11 @@ pub fn Move.for_each_received(self, receiver: Int, visit: fn(Transfer)) {
   require @to.has_rank(receiver)
 
   claim before hand_over(piece, _) {
-    @is_needed(piece) and piece.receiver == receiver and @comes_next(piece)
+    @must_copy(piece) and piece.receiver == receiver and @comes_next(piece)
   }
 
   claim every piece: Transfer {
-    was_visited(piece) == (@is_needed(piece) and piece.receiver == receiver)
+    was_visited(piece) == (@must_copy(piece) and piece.receiver == receiver)
   }
 
   Rect { columns: across, rows: down } = @senders_to(receiver)
@@ -175,17 +175,17 @@ pub fn Move.for_each_received(self, receiver: Int, visit: fn(Transfer)) {
       // It has visited the pieces from the senders that come before (x, y).
       invariant every piece: Transfer {
         was_visited(piece)
-          == (@is_needed(piece) and piece.receiver == receiver and @comes_from_before(piece, x, y))
+          == (@must_copy(piece) and piece.receiver == receiver and @has_sender_before(piece, x, y))
       }
 
       sender = y * @longitude.patches + x.floor_mod(@longitude.patches)
       laps = x.floor_div(@longitude.patches)
       proof @is_the_only_sender_at(x, y, sender, laps)
       next = @piece(sender, receiver, laps)
-      prove @is_due(next)
+      prove @is_piece(next)
       prove every piece: Transfer {
-        if @is_due(piece) and piece.receiver == receiver and @comes_from_before(piece, x, y) {
-          @precedes(piece, next)
+        if @is_piece(piece) and piece.receiver == receiver and @has_sender_before(piece, x, y) {
+          @is_listed_before(piece, next)
         }
       } by {
         @senders_give_the_order(piece, next)
@@ -239,16 +239,16 @@ fn laps_past(indexes: Span, x: Int, across: Count) -> Span {
 pub fn Move.for_each_sent(self, sender: Int, receivers: Span, visit: fn(Transfer)) {
   require @has_sender(sender)
 
-  claim before hand_over(piece, _) { @is_sent(piece, sender, receivers) and @comes_next(piece) }
+  claim before hand_over(piece, _) { @must_send(piece, sender, receivers) and @comes_next(piece) }
 
-  claim every piece: Transfer { was_visited(piece) == @is_sent(piece, sender, receivers) }
+  claim every piece: Transfer { was_visited(piece) == @must_send(piece, sender, receivers) }
 
   Rect { columns: across, rows: down } = @receivers_from(sender)
   runs = across.on_ring(@to.across)
 
   // The loops come to every receiver.
   prove every piece: Transfer {
-    if @is_sent(piece, sender, receivers) {
+    if @must_send(piece, sender, receivers) {
       down.has(piece.receiver / @to.across)
         and (runs[0].has(piece.receiver % @to.across) or runs[1].has(piece.receiver % @to.across))
     }
@@ -261,14 +261,15 @@ pub fn Move.for_each_sent(self, sender: Int, receivers: Span, visit: fn(Transfer
   for y in down.start..down.end {
     // It has visited the pieces for the rows of receivers above this one.
     invariant every piece: Transfer {
-      was_visited(piece) == (@is_sent(piece, sender, receivers) and piece.receiver / @to.across < y)
+      was_visited(piece)
+        == (@must_send(piece, sender, receivers) and piece.receiver / @to.across < y)
     }
 
     for at, run in runs {
       invariant every piece: Transfer {
         was_visited(piece)
-          == (@is_sent(piece, sender, receivers)
-            and @goes_before(
+          == (@must_send(piece, sender, receivers)
+            and @has_receiver_before(
               piece,
               if at == 0 { 0 } else if at == 1 { runs[1].start } else { @to.across },
               y,
@@ -277,7 +278,8 @@ pub fn Move.for_each_sent(self, sender: Int, receivers: Span, visit: fn(Transfer
 
       for x in run.start..run.end {
         invariant every piece: Transfer {
-          was_visited(piece) == (@is_sent(piece, sender, receivers) and @goes_before(piece, x, y))
+          was_visited(piece)
+            == (@must_send(piece, sender, receivers) and @has_receiver_before(piece, x, y))
         }
 
         receiver = y * @to.across + x
@@ -289,7 +291,7 @@ pub fn Move.for_each_sent(self, sender: Int, receivers: Span, visit: fn(Transfer
         for laps in passes.start..passes.end {
           invariant every piece: Transfer {
             was_visited(piece)
-              == (@is_sent(piece, sender, receivers)
+              == (@must_send(piece, sender, receivers)
                 and (piece.receiver < receiver
                   or (piece.receiver == receiver and piece.laps < laps)))
           }
@@ -302,25 +304,25 @@ pub fn Move.for_each_sent(self, sender: Int, receivers: Span, visit: fn(Transfer
   }
 }
 
-spec fn Move.is_sent(self, piece: Transfer, sender: Int, receivers: Span) -> Bool {
-  @is_needed(piece) and piece.sender == sender and receivers.has(piece.receiver)
+spec fn Move.must_send(self, piece: Transfer, sender: Int, receivers: Span) -> Bool {
+  @must_copy(piece) and piece.sender == sender and receivers.has(piece.receiver)
 }
 
 // Whether a piece belongs to the whole move, or to one rank's part of it.
-pub spec fn Move.is_listed(self, piece: Transfer, only: Int?) -> Bool {
-  @is_needed(piece) and (only is none or only == piece.sender or only == piece.receiver)
+pub spec fn Move.is_in_plan_for(self, piece: Transfer, only: Int?) -> Bool {
+  @must_copy(piece) and (only is none or only == piece.sender or only == piece.receiver)
 }
 
 // Every piece in order, or just those that one rank sends or receives.
 pub fn Move.for_each(self, only: Int?, visit: fn(Transfer)) {
   // **Told once, in order.** It visits every piece that it should, and no other.
-  claim before hand_over(piece, _) { @is_listed(piece, only) and @comes_next(piece) }
-  claim every piece: Transfer { was_visited(piece) == @is_listed(piece, only) }
+  claim before hand_over(piece, _) { @is_in_plan_for(piece, only) and @comes_next(piece) }
+  claim every piece: Transfer { was_visited(piece) == @is_in_plan_for(piece, only) }
 
   rank = only else {
     for receiver in 0..@to.patch_count() {
       invariant every piece: Transfer {
-        was_visited(piece) == (@is_needed(piece) and piece.receiver < receiver)
+        was_visited(piece) == (@must_copy(piece) and piece.receiver < receiver)
       }
 
       @for_each_received(receiver, visit)
@@ -338,7 +340,7 @@ pub fn Move.for_each(self, only: Int?, visit: fn(Transfer)) {
 }
 
 // Whether a position is in a rank's new patch or its border. The column may be off the grid.
-spec fn Move.is_wanted(self, rank: Int, column: Int, row: Int) -> Bool {
+spec fn Move.is_in_patch_or_border(self, rank: Int, column: Int, row: Int) -> Bool {
   own = split.patch(@to, rank)
   0 <= row < @to.rows
     and own.columns.start - @to.border <= column < own.columns.end + @to.border
@@ -351,7 +353,8 @@ pub proof fn Move.fills_each_position_once(self, rank: Int, column: Int, row: In
   require @to.has_rank(rank)
   require Int.min_value() <= column <= Int.max_value(), Int.min_value() <= row <= Int.max_value()
 
-  claim @is_wanted(rank, column, row) == any piece: Transfer { @writes(piece, rank, column, row) }
+  claim @is_in_patch_or_border(rank, column, row)
+    == any piece: Transfer { @writes(piece, rank, column, row) }
   claim every a: Transfer, b: Transfer {
     if @writes(a, rank, column, row) and @writes(b, rank, column, row) { a == b }
   }
@@ -368,11 +371,11 @@ pub proof fn Move.fills_each_position_once(self, rank: Int, column: Int, row: In
     if @writes(piece, rank, column, row) {
       piece.laps == column.floor_div(@to.columns)
         and @source(piece.sender).has(column.floor_mod(@to.columns), row)
-        and @is_wanted(rank, column, row)
+        and @is_in_patch_or_border(rank, column, row)
     }
   }
 
-  if @is_wanted(rank, column, row) {
+  if @is_in_patch_or_border(rank, column, row) {
     spec sender = @holder(column.floor_mod(@to.columns), row)
     @has_one_holder(column.floor_mod(@to.columns), row)
     spec piece = @piece(sender, rank, column.floor_div(@to.columns))
@@ -382,7 +385,7 @@ pub proof fn Move.fills_each_position_once(self, rank: Int, column: Int, row: In
 }
 
 spec fn Move.writes(self, piece: Transfer, rank: Int, column: Int, row: Int) -> Bool {
-  @is_due(piece) and piece.receiver == rank and fills(@to, piece, column, row)
+  @is_piece(piece) and piece.receiver == rank and fills(@to, piece, column, row)
 }
 
 // Whether a position of a rank's new patch or border has the right cell if nothing is written
@@ -405,7 +408,7 @@ pub proof fn Move.leaves_out_just_what_is_there(self, piece: Transfer, column: I
   require Int.min_value() <= column <= Int.max_value(), Int.min_value() <= row <= Int.max_value()
   require @to.has_rank(piece.receiver), @writes(piece, piece.receiver, column, row)
 
-  claim @is_listed(piece, none)
+  claim @is_in_plan_for(piece, none)
     == not (@is_in_place and @is_already_right(piece.receiver, column, row))
 
   @fills_each_position_once(piece.receiver, column, row)
@@ -416,15 +419,19 @@ pub proof fn Move.keeps_what_travels(self, a: Transfer, b: Transfer, only: Int?)
   spec in_place = Move { ..self, is_in_place: true }
   spec whole = Move { ..self, is_in_place: false }
 
-  claim if a.sender != a.receiver { in_place.is_listed(a, only) == whole.is_listed(a, only) }
-  claim in_place.precedes(a, b) == whole.precedes(a, b)
+  claim if a.sender != a.receiver {
+    in_place.is_in_plan_for(a, only) == whole.is_in_plan_for(a, only)
+  }
+
+  claim in_place.is_listed_before(a, b) == whole.is_listed_before(a, b)
 }
 
 // **No tags.** Both ranks are told of a piece between them, or neither is. And since each rank's
-// pieces come in the order of `precedes`, two of them can't come one way round and also the other.
+// pieces come in the order of `is_listed_before`, two of them can't come one way round and also the
+// other.
 pub proof fn Move.needs_no_tags(self, a: Transfer, b: Transfer) {
-  claim @is_listed(a, a.sender) == @is_listed(a, a.receiver)
-  claim not (@precedes(a, b) and @precedes(b, a))
+  claim @is_in_plan_for(a, a.sender) == @is_in_plan_for(a, a.receiver)
+  claim not (@is_listed_before(a, b) and @is_listed_before(b, a))
 }
 
 // **Same patches.** If the patches don't change, the pieces are each patch itself and the messages
@@ -435,7 +442,7 @@ pub proof fn Move.same_patches_give_a_border_exchange(self, rank: Int) {
   spec own = Transfer { sender: rank, receiver: rank, cells: split.patch(@to, rank), laps: 0 }
 
   claim every piece: Transfer {
-    (@is_needed(piece) and piece.receiver == rank)
+    (@must_copy(piece) and piece.receiver == rank)
       == ((piece == own and not @is_in_place) or borders.receives(@to, rank).has(piece))
   }
 }

@@ -8,7 +8,7 @@ spec fn Move.x(self, sender: Int, laps: Int) -> Int {
 
 spec fn Move.y(self, sender: Int) -> Int { sender / @longitude.patches }
 
-spec fn Move.comes_from_before(self, piece: Transfer, x: Int, y: Int) -> Bool {
+spec fn Move.has_sender_before(self, piece: Transfer, x: Int, y: Int) -> Bool {
   @y(piece.sender) < y or (@y(piece.sender) == y and @x(piece.sender, piece.laps) < x)
 }
 
@@ -53,10 +53,10 @@ proof fn Move.is_the_only_sender_at(self, x: Int, y: Int, sender: Int, laps: Int
 }
 
 proof fn Move.senders_give_the_order(self, a: Transfer, b: Transfer) {
-  require @is_due(a), @is_due(b), a.receiver == b.receiver
-  require @comes_from_before(a, @x(b.sender, b.laps), @y(b.sender))
+  require @is_piece(a), @is_piece(b), a.receiver == b.receiver
+  require @has_sender_before(a, @x(b.sender, b.laps), @y(b.sender))
 
-  claim @precedes(a, b)
+  claim @is_listed_before(a, b)
 
   @lies_at_its_indexes(a.sender, a.laps)
   @lies_at_its_indexes(b.sender, b.laps)
@@ -64,7 +64,7 @@ proof fn Move.senders_give_the_order(self, a: Transfer, b: Transfer) {
   @longitude.rises(@x(a.sender, a.laps) + 1, @x(b.sender, b.laps))
 }
 
-spec fn Move.goes_before(self, piece: Transfer, x: Int, y: Int) -> Bool {
+spec fn Move.has_receiver_before(self, piece: Transfer, x: Int, y: Int) -> Bool {
   piece.receiver / @to.across < y
     or (piece.receiver / @to.across == y and piece.receiver % @to.across < x)
 }
@@ -92,8 +92,8 @@ proof fn Move.is_the_only_receiver_at(self, x: Int, y: Int, receiver: Int) {
   claim receiver % @to.across == x and receiver / @to.across == y
   claim every piece: Transfer {
     if piece.receiver >= 0 {
-      @goes_before(piece, x, y) == (piece.receiver < receiver)
-        and @goes_before(piece, x + 1, y) == (piece.receiver <= receiver)
+      @has_receiver_before(piece, x, y) == (piece.receiver < receiver)
+        and @has_receiver_before(piece, x + 1, y) == (piece.receiver <= receiver)
     }
   }
 }
