@@ -1,7 +1,10 @@
 // The pieces that carry a model's data from one set of patches to another.
 //
 // They're visited one at a time, and never listed, since even one rank can have billions.
-part proofs/move
+//
+// This file finds them. move_spec.stet says what they have to be, move_theorems.stet says what
+// follows for a model, and proofs/move.stet has the lemmas for both.
+part move_spec, move_theorems, proofs/move
 
 import ./borders
 import ./cuts { Cuts }
@@ -26,12 +29,6 @@ pub fn Move.new(from: Layout, to: Layout) -> Move {
   Move { longitude: Cuts(split.longitude(from)), latitude: Cuts(split.latitude(from)), to }
 }
 
-// Whether each rank starts with the patch that the new formulas give it in this layout.
-pub spec fn Move.starts_from(self, from: Layout) -> Bool {
-  @sender_count() == from.patch_count()
-    and every rank in 0..from.patch_count() { @source(rank) == split.patch(from, rank) }
-}
-
 pub fn Move.sender_count(self) -> Count { @longitude.patches * @latitude.patches }
 
 pub fn Move.has_sender(self, rank: Int) -> Bool { 0 <= rank < @sender_count() }
@@ -49,60 +46,11 @@ pub fn Move.source(self, sender: Int) -> Rect {
   }
 }
 
-// Whether this is a piece: all that one rank's cells give to another's new patch and border on one
-// lap, and not empty.
-pub spec fn Move.is_piece(self, piece: Transfer) -> Bool {
-  if not @has_sender(piece.sender) or not @to.has_rank(piece.receiver) { return false }
-
-  source = @source(piece.sender)
-  target = split.patch(@to, piece.receiver)
-  shift = piece.laps * @to.columns
-  Rect { columns, rows } = piece.cells
-  columns.start == max(source.columns.start, target.columns.start - @to.border - shift)
-    and columns.end == min(source.columns.end, target.columns.end + @to.border - shift)
-    and rows.start == max(source.rows.start, target.rows.start - @to.border)
-    and rows.end == min(source.rows.end, target.rows.end + @to.border)
-    and columns.start < columns.end
-    and rows.start < rows.end
-}
-
-// Whether this is a piece, and one that's left if the move is in place.
-pub spec fn Move.must_copy(self, piece: Transfer) -> Bool {
-  @is_piece(piece)
-    and (not @is_in_place
-      or piece.sender != piece.receiver
-      or piece.laps != 0
-      or @shifts(piece.receiver))
-}
-
-// Whether the cells that a rank keeps have other offsets in its new patch.
-spec fn Move.shifts(self, rank: Int) -> Bool {
-  if not @has_sender(rank) or not @to.has_rank(rank) { return false }
-
-  source = @source(rank)
-  target = split.patch(@to, rank)
-  source.columns.start != target.columns.start or source.rows.start != target.rows.start
-}
-
-// By receiver, then first row, then the first column where they're placed.
-pub spec fn Move.is_listed_before(self, a: Transfer, b: Transfer) -> Bool {
-  if a.receiver != b.receiver { return a.receiver < b.receiver }
-  if a.cells.rows.start != b.cells.rows.start { return a.cells.rows.start < b.cells.rows.start }
-  a.cells.columns.start + a.laps * @to.columns < b.cells.columns.start + b.laps * @to.columns
-}
-
 // A claim can't name the calls of a closure, so every piece is visited through this.
 fn hand_over(piece: Transfer, visit: fn(Transfer)) {
   proved require piece.is_in_range()
 
   visit(piece)
-}
-
-spec fn was_visited(piece: Transfer) -> Bool { hand_over(piece, _) returned _ }
-
-// Nothing is listed before itself, so this also means that the piece hasn't come before.
-spec fn Move.comes_next(self, piece: Transfer) -> Bool {
-  every hand_over(earlier, _) returned _ { @is_listed_before(earlier, piece) }
 }
 
 // A rank that meets itself around the globe still has to copy those cells into its border. One
@@ -304,15 +252,6 @@ pub fn Move.for_each_sent(self, sender: Int, receivers: Span, visit: fn(Transfer
   }
 }
 
-spec fn Move.must_send(self, piece: Transfer, sender: Int, receivers: Span) -> Bool {
-  @must_copy(piece) and piece.sender == sender and receivers.has(piece.receiver)
-}
-
-// Whether a piece belongs to the whole move, or to one rank's part of it.
-pub spec fn Move.is_in_plan_for(self, piece: Transfer, only: Int?) -> Bool {
-  @must_copy(piece) and (only is none or only == piece.sender or only == piece.receiver)
-}
-
 // Every piece in order, or just those that one rank sends or receives.
 pub fn Move.for_each(self, only: Int?, visit: fn(Transfer)) {
   // **Told once, in order.** It visits every piece that it should, and no other.
@@ -336,113 +275,5 @@ pub fn Move.for_each(self, only: Int?, visit: fn(Transfer)) {
   if @to.has_rank(rank) { @for_each_received(rank, visit) }
   if @has_sender(rank) {
     @for_each_sent(rank, Span { start: rank + 1, end: max_count }, visit)
-  }
-}
-
-// Whether a position is in a rank's new patch or its border. The column may be off the grid.
-spec fn Move.is_in_patch_or_border(self, rank: Int, column: Int, row: Int) -> Bool {
-  own = split.patch(@to, rank)
-  0 <= row < @to.rows
-    and own.columns.start - @to.border <= column < own.columns.end + @to.border
-    and own.rows.start - @to.border <= row < own.rows.end + @to.border
-}
-
-// **Whole patches.** Each position in a new patch and its border is filled by exactly one piece,
-// which brings the right cell from the one rank that had it. No piece writes anywhere else.
-pub proof fn Move.fills_each_position_once(self, rank: Int, column: Int, row: Int) {
-  require @to.has_rank(rank)
-  require Int.min_value() <= column <= Int.max_value(), Int.min_value() <= row <= Int.max_value()
-
-  claim @is_in_patch_or_border(rank, column, row)
-    == any piece: Transfer { @writes(piece, rank, column, row) }
-  claim every a: Transfer, b: Transfer {
-    if @writes(a, rank, column, row) and @writes(b, rank, column, row) { a == b }
-  }
-
-  claim every piece: Transfer {
-    if @writes(piece, rank, column, row) {
-      piece.laps == column.floor_div(@to.columns) and every sender in 0..@sender_count() {
-        @source(sender).has(column.floor_mod(@to.columns), row) == (sender == piece.sender)
-      }
-    }
-  }
-
-  prove every piece: Transfer {
-    if @writes(piece, rank, column, row) {
-      piece.laps == column.floor_div(@to.columns)
-        and @source(piece.sender).has(column.floor_mod(@to.columns), row)
-        and @is_in_patch_or_border(rank, column, row)
-    }
-  }
-
-  if @is_in_patch_or_border(rank, column, row) {
-    spec sender = @holder(column.floor_mod(@to.columns), row)
-    @has_one_holder(column.floor_mod(@to.columns), row)
-    spec piece = @piece(sender, rank, column.floor_div(@to.columns))
-    prove @is_in_reach(sender, rank, piece.laps)
-    prove @writes(piece, rank, column, row)
-  }
-}
-
-spec fn Move.writes(self, piece: Transfer, rank: Int, column: Int, row: Int) -> Bool {
-  @is_piece(piece) and piece.receiver == rank and fills(@to, piece, column, row)
-}
-
-// Whether a position of a rank's new patch or border has the right cell if nothing is written
-// there, both for a model that goes by place on the grid and for one that goes by offsets.
-spec fn Move.is_already_right(self, rank: Int, column: Int, row: Int) -> Bool {
-  if not @has_sender(rank) or not @to.has_rank(rank) { return false }
-
-  source = @source(rank)
-  target = split.patch(@to, rank)
-
-  // The cell that the rank's array has at this position's offsets.
-  held_column = source.columns.start + (column - target.columns.start)
-  held_row = source.rows.start + (row - target.rows.start)
-  source.has(column, row) and held_column == column.floor_mod(@to.columns) and held_row == row
-}
-
-// **Whole patches, in place.** A piece that fills a position is left out exactly when that position
-// is already right, however the model finds its cells. Without `is_in_place`, none is.
-pub proof fn Move.leaves_out_just_what_is_there(self, piece: Transfer, column: Int, row: Int) {
-  require Int.min_value() <= column <= Int.max_value(), Int.min_value() <= row <= Int.max_value()
-  require @to.has_rank(piece.receiver), @writes(piece, piece.receiver, column, row)
-
-  claim @is_in_plan_for(piece, none)
-    == not (@is_in_place and @is_already_right(piece.receiver, column, row))
-
-  @fills_each_position_once(piece.receiver, column, row)
-}
-
-// **What travels is kept.** A move in place lists the same traveling pieces, in the same order.
-pub proof fn Move.keeps_what_travels(self, a: Transfer, b: Transfer, only: Int?) {
-  spec in_place = Move { ..self, is_in_place: true }
-  spec whole = Move { ..self, is_in_place: false }
-
-  claim if a.sender != a.receiver {
-    in_place.is_in_plan_for(a, only) == whole.is_in_plan_for(a, only)
-  }
-
-  claim in_place.is_listed_before(a, b) == whole.is_listed_before(a, b)
-}
-
-// **No tags.** Both ranks are told of a piece between them, or neither is. And since each rank's
-// pieces come in the order of `is_listed_before`, two of them can't come one way round and also the
-// other.
-pub proof fn Move.needs_no_tags(self, a: Transfer, b: Transfer) {
-  claim @is_in_plan_for(a, a.sender) == @is_in_plan_for(a, a.receiver)
-  claim not (@is_listed_before(a, b) and @is_listed_before(b, a))
-}
-
-// **Same patches.** If the patches don't change, the pieces are each patch itself and the messages
-// of its border. In place, they're just those messages.
-pub proof fn Move.same_patches_give_a_border_exchange(self, rank: Int) {
-  require @starts_from(@to), @to.has_rank(rank)
-
-  spec own = Transfer { sender: rank, receiver: rank, cells: split.patch(@to, rank), laps: 0 }
-
-  claim every piece: Transfer {
-    (@must_copy(piece) and piece.receiver == rank)
-      == ((piece == own and not @is_in_place) or borders.receives(@to, rank).has(piece))
   }
 }

@@ -12,18 +12,6 @@ spec fn Move.has_sender_before(self, piece: Transfer, x: Int, y: Int) -> Bool {
   @y(piece.sender) < y or (@y(piece.sender) == y and @x(piece.sender, piece.laps) < x)
 }
 
-// Whether any of the sender's cells, moved east by `laps`, are in the receiver's patch or border.
-spec fn Move.is_in_reach(self, sender: Int, receiver: Int, laps: Int) -> Bool {
-  if not @has_sender(sender) or not @to.has_rank(receiver) { return false }
-
-  source = @source(sender)
-  target = split.patch(@to, receiver)
-  source.columns.start + laps * @to.columns < target.columns.end + @to.border
-    and target.columns.start - @to.border < source.columns.end + laps * @to.columns
-    and source.rows.start < target.rows.end + @to.border
-    and target.rows.start - @to.border < source.rows.end
-}
-
 proof fn Move.lies_at_its_indexes(self, sender: Int, laps: Int) {
   require @has_sender(sender)
 
