@@ -3,7 +3,7 @@
 // Patch i starts at i * cells / patches, rounded down, which spreads the leftover cells evenly.
 // The same formula carries on around the globe: patch -1 is the last patch, one lap to the west.
 import ./geometry { Span }
-import ./layout { Count, max_count }
+import ./layout { Count, max_count, max_distance }
 
 pub data Axis { cells: Count, patches: Count } where patches <= cells
 
@@ -30,18 +30,21 @@ pub fn Axis.patch(self, index: Int) -> Span {
 }
 
 pub fn Axis.owner(self, position: Int) -> Int {
-  proved require -3 * max_count <= position <= 3 * max_count
+  proved require -max_distance <= position <= max_distance
 
   claim @boundary(result) <= position < @boundary(result + 1)
   claim every index: Int { (@boundary(index) <= position) == (index <= result) }
   claim if 0 <= position < @cells { 0 <= result < @patches }
+
+  // No patch is empty, so an index is no further from 0 than its cells are.
+  claim min(position, 0) <= result <= max(position, 0)
 
   ((position + 1) * @patches - 1).floor_div(@cells)
 }
 
 // The indexes of the patches that hold any of these positions.
 pub fn Axis.owners(self, positions: Span) -> Span {
-  proved require -2 * max_count <= positions.start < positions.end <= 2 * max_count
+  proved require -max_distance <= positions.start < positions.end <= max_distance
 
   claim every index: Int {
     result.has(index)

@@ -3,9 +3,9 @@ part proofs/borders
 
 import ./coverage
 import ./counting { region_of }
-import ./geometry { Span }
+import ./geometry { Span, fits }
 import ./inbox { Inbox }
-import ./layout { Layout, max_count }
+import ./layout { Layout, max_distance }
 import ./split
 import ./transfer { Transfer, are_in_range, fills }
 
@@ -110,7 +110,7 @@ fn neighbors(layout: Layout, rank: Int) -> List<Neighbor> {
 
 fn between(layout: Layout, sender: Int, receiver: Int, laps: Int) -> Transfer {
   require layout.has_rank(sender), layout.has_rank(receiver)
-  proved require -2 * max_count <= laps <= 2 * max_count
+  proved require -max_distance <= laps <= max_distance
 
   claim result.sender == sender and result.receiver == receiver and result.laps == laps
   claim if is_in_reach(layout, sender, receiver, laps) { is_due(layout, result) }
@@ -260,7 +260,7 @@ pub proof fn pass_the_coverage_check(inbox: Inbox) {
 }
 
 proof fn comes_from_the_owner(layout: Layout, message: Transfer, column: Int, row: Int) {
-  require Int.min_value() <= column <= Int.max_value()
+  require fits(column)
   require is_due(layout, message), fills(layout, message, column, row)
 
   claim message.laps == column.floor_div(layout.columns)

@@ -6,7 +6,7 @@ part proofs/cuts
 
 import ./axis { Axis }
 import ./geometry { Span }
-import ./layout { Count, Width, max_count }
+import ./layout { Count, Width, max_distance }
 
 // The patch with this index starts at this position.
 pub data Pin { index: Width, position: Width }
@@ -100,10 +100,16 @@ pub fn Cuts.patch(self, index: Int) -> Span {
 }
 
 fn Cuts.owner(self, position: Int) -> Int {
-  proved require -3 * max_count <= position <= 3 * max_count
+  proved require -max_distance <= position <= max_distance
 
   claim @boundary(result) <= position < @boundary(result + 1)
-  claim -4 * max_count <= result <= 4 * max_count
+
+  // No patch is empty, so an index is no further from 0 than its cells are.
+  claim min(position, 0) <= result <= max(position, 0) by {
+    @spans_the_grid()
+    @rises(0, result)
+    @rises(result + 1, 0)
+  }
 
   on_grid = position.floor_mod(@cells)
   at = @pins.partition_point(pin => pin.position <= on_grid) - 1
@@ -122,9 +128,9 @@ fn Cuts.owner(self, position: Int) -> Int {
 
 // The indexes of the patches that hold any of these positions.
 pub fn Cuts.owners(self, positions: Span) -> Span {
-  proved require -2 * max_count <= positions.start < positions.end <= 2 * max_count
+  proved require -max_distance <= positions.start < positions.end <= max_distance
 
-  claim -4 * max_count <= result.start < result.end <= 4 * max_count + 1
+  claim -max_distance <= result.start < result.end <= max_distance
   claim every index: Int {
     result.has(index)
       == (positions.start < @boundary(index + 1) and @boundary(index) < positions.end)

@@ -37,7 +37,7 @@ pub fn Span.grown(self, margin: Int) -> Span {
 
 // The places that the span passes on a ring of this size, each once and in rising order.
 pub fn Span.on_ring(self, size: Count) -> [Span; 2] {
-  proved require fits(@end - @start), @end - @start <= 10 * max_count
+  proved require fits(@end - @start)
 
   claim 0 <= result[0].start and result[0].end <= result[1].start
   claim 0 <= result[1].start and result[1].end <= size
@@ -46,8 +46,8 @@ pub fn Span.on_ring(self, size: Count) -> [Span; 2] {
   }
 
   start = @start.floor_mod(size)
-  end = start + @size()
-  [Span { start: 0, end: min(end - size, start) }, Span { start, end: min(end, size) }]
+  end = start + min(@size(), size)  // one lap passes every place
+  [Span { start: 0, end: end - size }, Span { start, end: min(end, size) }]
 }
 
 pub data Rect { columns: Span, rows: Span }

@@ -3,6 +3,11 @@
 // The old module counts in C ints, and this round number fits in one.
 pub const max_count = 1_000_000_000
 
+// How far from 0 a border can end. A patch's edge is at most max_count away, and its border adds at
+// most that again. Each patch and each lap has at least one cell, so this also limits the indexes
+// of the patches that a border touches, and their laps. Times a Count, it still fits in an Int.
+pub const max_distance = 2 * max_count
+
 pub type Count = Int where 1 <= it <= max_count
 pub type Width = Int where 0 <= it <= max_count
 

@@ -8,8 +8,8 @@ part move_spec, move_theorems, proofs/move
 
 import ./borders
 import ./cuts { Cuts }
-import ./geometry { Rect, Span }
-import ./layout { Count, Layout, max_count }
+import ./geometry { Rect, Span, fits }
+import ./layout { Count, Layout, max_count, max_distance }
 import ./split
 import ./transfer { Transfer, fills }
 
@@ -32,6 +32,8 @@ pub fn Move.new(from: Layout, to: Layout) -> Move {
 pub fn Move.sender_count(self) -> Count { @longitude.patches * @latitude.patches }
 
 pub fn Move.has_sender(self, rank: Int) -> Bool { 0 <= rank < @sender_count() }
+
+pub fn Move.all_receivers(self) -> Span { Span { start: 0, end: @to.patch_count() } }
 
 // The cells that a rank has before the move.
 pub fn Move.source(self, sender: Int) -> Rect {
@@ -73,7 +75,7 @@ fn Move.reach(self, receiver: Int) -> Rect {
 
 fn Move.piece(self, sender: Int, receiver: Int, laps: Int) -> Transfer {
   require @has_sender(sender), @to.has_rank(receiver)
-  proved require -5 * max_count <= laps <= 5 * max_count
+  proved require -max_distance <= laps <= max_distance
 
   claim result.sender == sender and result.receiver == receiver and result.laps == laps
   claim @is_piece(result) == @is_in_reach(sender, receiver, laps)
@@ -86,8 +88,8 @@ fn Move.piece(self, sender: Int, receiver: Int, laps: Int) -> Transfer {
 pub fn Move.senders_to(self, receiver: Int) -> Rect {
   require @to.has_rank(receiver)
 
-  claim -4 * max_count <= result.columns.start < result.columns.end <= 4 * max_count + 1
-  claim 0 <= result.rows.start <= 4 * max_count and 0 <= result.rows.end <= @latitude.patches
+  claim -max_distance <= result.columns.start < result.columns.end <= max_distance
+  claim 0 <= result.rows.start < result.rows.end <= @latitude.patches
   claim every sender in 0..@sender_count() {
     every laps: Int {
       @is_in_reach(sender, receiver, laps)
@@ -149,8 +151,8 @@ pub fn Move.for_each_received(self, receiver: Int, visit: fn(Transfer)) {
 fn Move.receivers_from(self, sender: Int) -> Rect {
   require @has_sender(sender)
 
-  claim -4 * max_count <= result.columns.start < result.columns.end <= 4 * max_count
-  claim 0 <= result.rows.start <= 4 * max_count and result.rows.end <= @to.down
+  claim -max_distance <= result.columns.start < result.columns.end <= max_distance
+  claim 0 <= result.rows.start < result.rows.end <= @to.down
   claim every receiver in 0..@to.patch_count() {
     every laps: Int {
       @is_in_reach(sender, receiver, laps)
@@ -170,9 +172,9 @@ fn Move.receivers_from(self, sender: Int) -> Rect {
 
 // The laps on which these indexes, in an endless row of patches, pass the patch at x.
 fn laps_past(indexes: Span, x: Int, across: Count) -> Span {
-  proved require -4 * max_count <= indexes.start < indexes.end <= 4 * max_count, 0 <= x < across
+  proved require -max_distance <= indexes.start < indexes.end <= max_distance, 0 <= x < across
 
-  claim -5 * max_count <= result.start <= result.end <= 5 * max_count + 1
+  claim -max_distance <= result.start <= result.end and result.end - 1 <= max_distance
   claim every laps: Int {
     result.has(laps) == (indexes.start <= x - laps * across < indexes.end)
   }
@@ -274,6 +276,6 @@ pub fn Move.for_each(self, only: Int?, visit: fn(Transfer)) {
   if @has_sender(rank) { @for_each_sent(rank, Span { start: 0, end: rank }, visit) }
   if @to.has_rank(rank) { @for_each_received(rank, visit) }
   if @has_sender(rank) {
-    @for_each_sent(rank, Span { start: rank + 1, end: max_count }, visit)
+    @for_each_sent(rank, Span { start: rank + 1, end: @to.patch_count() }, visit)
   }
 }

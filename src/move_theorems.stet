@@ -6,7 +6,7 @@ part of move
 // which brings the right cell from the one rank that had it. No piece writes anywhere else.
 pub proof fn Move.fills_each_position_once(self, rank: Int, column: Int, row: Int) {
   require @to.has_rank(rank)
-  require Int.min_value() <= column <= Int.max_value(), Int.min_value() <= row <= Int.max_value()
+  require fits(column), fits(row)
 
   claim @is_in_patch_or_border(rank, column, row)
     == any piece: Transfer { @writes(piece, rank, column, row) }
@@ -42,7 +42,7 @@ pub proof fn Move.fills_each_position_once(self, rank: Int, column: Int, row: In
 // **Whole patches, in place.** A piece that fills a position is left out exactly when that position
 // is already right, however the model finds its cells. Without `is_in_place`, none is.
 pub proof fn Move.leaves_out_just_what_is_there(self, piece: Transfer, column: Int, row: Int) {
-  require Int.min_value() <= column <= Int.max_value(), Int.min_value() <= row <= Int.max_value()
+  require fits(column), fits(row)
   require @to.has_rank(piece.receiver), @writes(piece, piece.receiver, column, row)
 
   claim @is_in_plan_for(piece, none)

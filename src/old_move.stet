@@ -6,7 +6,7 @@ import ./axis { Axis }
 import ./cuts { Cuts, Pin }
 import ./formulas { Formulas, Old }
 import ./geometry { Rect, Span }
-import ./layout { Layout, Width, max_count }
+import ./layout { Layout, Width, max_count, max_distance }
 import ./move { Move }
 import ./split
 
@@ -48,7 +48,7 @@ fn for_each_around(from: Layout, block: Block, visit: fn(Int, Int)) {
 
 fn look_up(from: Layout, column: Int, row: Int) -> Place {
   require 0 <= row < from.rows
-  proved require -2 * max_count <= column <= 2 * max_count
+  proved require -max_distance <= column <= max_distance
 
   on_grid = column.floor_mod(from.columns)
   rank = Old {}.owners(from, Span { start: on_grid, end: on_grid + 1 }, row)[0]

@@ -1,6 +1,5 @@
 // The totals of a move.
-import ./geometry { Span }
-import ./layout { Count, max_count }
+import ./layout { Count }
 import ./move { Move }
 import ./report { with_commas }
 import ./transfer { Transfer }
@@ -29,7 +28,7 @@ fn cells_sent(move: Move, rank: Int) -> i128 {
   require move.has_sender(rank)
 
   var totals = Totals {}
-  move.for_each_sent(rank, Span { start: 0, end: max_count }, piece => totals.add(piece))
+  move.for_each_sent(rank, move.all_receivers(), piece => totals.add(piece))
   totals.traveling_cells
 }
 

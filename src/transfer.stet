@@ -1,5 +1,5 @@
 import ./geometry { Rect }
-import ./layout { Layout, max_count }
+import ./layout { Layout, max_distance }
 
 // One message of a border exchange. Its sender and its receiver list the same value.
 pub data Transfer {
@@ -30,7 +30,7 @@ pub fn Transfer.destination(self, layout: Layout) -> Rect {
 
 // Near enough to the largest grid that its destination fits in an Int.
 pub fn Transfer.is_in_range(self) -> Bool {
-  @cells.is_in_range() and -2 * max_count <= @laps <= 2 * max_count
+  @cells.is_in_range() and -max_distance <= @laps <= max_distance
 }
 
 // Whether a list's messages can be placed, and their cells counted, in Ints.

@@ -3,7 +3,7 @@ part of borders
 
 proof fn each_position_is_delivered_once(inbox: Inbox, column: Int, row: Int) {
   require inbox.layout.has_rank(inbox.rank), is_new(inbox)
-  require Int.min_value() <= column <= Int.max_value(), Int.min_value() <= row <= Int.max_value()
+  require fits(column), fits(row)
 
   claim not inbox.lacks_after(inbox.messages.size, column, row)
   claim every at, message in inbox.messages {
