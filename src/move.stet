@@ -6,6 +6,7 @@
 // follows for a model, and proofs/move.stet has the lemmas for both.
 part move_spec, move_theorems, proofs/move
 
+import ./block { Block }
 import ./borders
 import ./cuts { Cuts }
 import ./geometry { Rect, Span, fits }
@@ -84,26 +85,23 @@ fn Move.piece(self, sender: Int, receiver: Int, laps: Int) -> Transfer {
   Transfer { sender, receiver, cells: @source(sender).overlap(wanted), laps }
 }
 
-// The indexes of the patches that a rank receives from. Those along longitude go on for each lap.
-pub fn Move.senders_to(self, receiver: Int) -> Rect {
+// The patches that a rank receives from.
+pub fn Move.senders_to(self, receiver: Int) -> Block {
   require @to.has_rank(receiver)
 
-  claim -max_distance <= result.columns.start < result.columns.end <= max_distance
-  claim 0 <= result.rows.start < result.rows.end <= @latitude.patches
+  claim result.is_in_range(@latitude.patches)
   claim every sender in 0..@sender_count() {
     every laps: Int {
-      @is_in_reach(sender, receiver, laps)
-        == (result.columns.start <= @x(sender, laps) < result.columns.end
-          and result.rows.start <= @y(sender) < result.rows.end)
+      @is_in_reach(sender, receiver, laps) == result.has(@x(sender, laps), @y(sender))
     }
   } by {
     @lies_at_its_indexes(sender, laps)
   }
 
   reach = @reach(receiver)
-  Rect {
-    columns: @longitude.owners(reach.columns),
-    rows: @latitude.owners(reach.rows).overlap(Span { start: 0, end: @latitude.patches }),
+  Block {
+    across: @longitude.owners(reach.columns),
+    down: @latitude.owners(reach.rows).overlap(Span { start: 0, end: @latitude.patches }),
   }
 }
 
@@ -119,7 +117,7 @@ pub fn Move.for_each_received(self, receiver: Int, visit: fn(Transfer)) {
     was_visited(piece) == (@must_copy(piece) and piece.receiver == receiver)
   }
 
-  Rect { columns: across, rows: down } = @senders_to(receiver)
+  Block { across, down } = @senders_to(receiver)
   for y in down.start..down.end {
     for x in across.start..across.end {
       // It has visited the pieces from the senders that come before (x, y).
@@ -146,27 +144,25 @@ pub fn Move.for_each_received(self, receiver: Int, visit: fn(Transfer)) {
   }
 }
 
-// The indexes of the new patches that a rank sends to. Reach goes both ways, so they're those that
-// a border around its own cells would touch.
-fn Move.receivers_from(self, sender: Int) -> Rect {
+// The new patches that a rank sends to. Reach goes both ways, so they're those that a border around
+// its own cells would touch.
+fn Move.receivers_from(self, sender: Int) -> Block {
   require @has_sender(sender)
 
-  claim -max_distance <= result.columns.start < result.columns.end <= max_distance
-  claim 0 <= result.rows.start < result.rows.end <= @to.down
+  claim result.is_in_range(@to.down)
   claim every receiver in 0..@to.patch_count() {
     every laps: Int {
       @is_in_reach(sender, receiver, laps)
-        == (result.columns.start <= receiver % @to.across - laps * @to.across < result.columns.end
-          and result.rows.start <= receiver / @to.across < result.rows.end)
+        == result.has(receiver % @to.across - laps * @to.across, receiver / @to.across)
     }
   } by {
     receiver_lies_at_its_indexes(@to, receiver, laps)
   }
 
   near = @source(sender).grown(@to.border)
-  Rect {
-    columns: split.longitude(@to).owners(near.columns),
-    rows: split.latitude(@to).owners(near.rows).overlap(Span { start: 0, end: @to.down }),
+  Block {
+    across: split.longitude(@to).owners(near.columns),
+    down: split.latitude(@to).owners(near.rows).overlap(Span { start: 0, end: @to.down }),
   }
 }
 
@@ -193,7 +189,7 @@ pub fn Move.for_each_sent(self, sender: Int, receivers: Span, visit: fn(Transfer
 
   claim every piece: Transfer { was_visited(piece) == @must_send(piece, sender, receivers) }
 
-  Rect { columns: across, rows: down } = @receivers_from(sender)
+  Block { across, down } = @receivers_from(sender)
   runs = across.on_ring(@to.across)
 
   // The loops come to every receiver.
