@@ -150,13 +150,15 @@ fn Move.receivers_from(self, sender: Int) -> Block {
   require @has_sender(sender)
 
   claim result.is_in_range(@to.down)
-  claim every receiver in 0..@to.patch_count() {
-    every laps: Int {
-      @is_in_reach(sender, receiver, laps)
-        == result.has(receiver % @to.across - laps * @to.across, receiver / @to.across)
+  claim @has_the_receivers(result, sender) by {
+    prove every receiver in 0..@to.patch_count() {
+      every laps: Int {
+        @is_in_reach(sender, receiver, laps)
+          == result.has(receiver % @to.across - laps * @to.across, receiver / @to.across)
+      }
+    } by {
+      receiver_lies_at_its_indexes(@to, receiver, laps)
     }
-  } by {
-    receiver_lies_at_its_indexes(@to, receiver, laps)
   }
 
   near = @source(sender).grown(@to.border)
@@ -186,17 +188,18 @@ pub fn Move.for_each_sent(self, sender: Int, receivers: Span, visit: fn(Transfer
   require @has_sender(sender)
 
   claim before hand_over(piece, _) { @must_send(piece, sender, receivers) and @comes_next(piece) }
-
   claim every piece: Transfer { was_visited(piece) == @must_send(piece, sender, receivers) }
 
-  Block { across, down } = @receivers_from(sender)
-  runs = across.on_ring(@to.across)
+  // The block can cross the grid's edge, so each of its rows may have a run of patches at the west
+  // end of the grid and another at the east end. The western one has the lower ranks.
+  block = @receivers_from(sender)
+  [west, east] = block.across.on_ring(@to.across)
 
-  // The loops come to every receiver.
+  // The loop comes to every receiver.
   prove every piece: Transfer {
     if @must_send(piece, sender, receivers) {
-      down.has(piece.receiver / @to.across)
-        and (runs[0].has(piece.receiver % @to.across) or runs[1].has(piece.receiver % @to.across))
+      block.down.has(piece.receiver / @to.across)
+        and (west.has(piece.receiver % @to.across) or east.has(piece.receiver % @to.across))
     }
   } by {
     prove @is_in_reach(sender, piece.receiver, piece.laps)
@@ -204,48 +207,71 @@ pub fn Move.for_each_sent(self, sender: Int, receivers: Span, visit: fn(Transfer
       == piece.receiver % @to.across
   }
 
-  for y in down.start..down.end {
+  for y in block.down.start..block.down.end {
     // It has visited the pieces for the rows of receivers above this one.
     invariant every piece: Transfer {
       was_visited(piece)
         == (@must_send(piece, sender, receivers) and piece.receiver / @to.across < y)
     }
 
-    for at, run in runs {
+    @for_each_sent_along(sender, block, y, @ranks_of(west, y).overlap(receivers), visit)
+    @for_each_sent_along(sender, block, y, @ranks_of(east, y).overlap(receivers), visit)
+  }
+}
+
+// The ranks of a run of new patches in row y. An empty run may end below 0.
+fn Move.ranks_of(self, run: Span, y: Int) -> Span {
+  proved require 0 <= run.start <= @to.across,
+    -@to.across <= run.end <= @to.across,
+    0 <= y < @to.down
+
+  claim every rank: Int {
+    result.has(rank) == (rank >= 0 and rank / @to.across == y and run.has(rank % @to.across))
+  }
+
+  Span { start: y * @to.across + run.start, end: y * @to.across + run.end }
+}
+
+// The same as for_each_sent, for a run of receivers in row y of the sender's block.
+fn Move.for_each_sent_along(
+  self,
+  sender: Int,
+  block: Block,
+  y: Int,
+  run: Span,
+  visit: fn(Transfer),
+) {
+  require @has_sender(sender)
+  proved require block.is_in_range(@to.down), @has_the_receivers(block, sender)
+  proved require block.down.has(y), y * @to.across <= run.start, run.end <= (y + 1) * @to.across
+
+  claim before hand_over(piece, _) { @must_send(piece, sender, run) and @comes_next(piece) }
+  claim every piece: Transfer { was_visited(piece) == @must_send(piece, sender, run) }
+
+  for receiver in run.start..run.end {
+    invariant every piece: Transfer {
+      was_visited(piece) == (@must_send(piece, sender, run) and piece.receiver < receiver)
+    }
+
+    x = receiver - y * @to.across
+    prove receiver % @to.across == x and receiver / @to.across == y
+    passes = laps_past(block.across, x, @to.across)
+    prove every laps: Int { @is_in_reach(sender, receiver, laps) == passes.has(laps) }
+    prove every piece: Transfer {
+      if @must_send(piece, sender, run) and piece.receiver == receiver { passes.has(piece.laps) }
+    } by {
+      prove @is_in_reach(sender, receiver, piece.laps)
+    }
+
+    for laps in passes.start..passes.end {
       invariant every piece: Transfer {
         was_visited(piece)
-          == (@must_send(piece, sender, receivers)
-            and @has_receiver_before(
-              piece,
-              if at == 0 { 0 } else if at == 1 { runs[1].start } else { @to.across },
-              y,
-            ))
+          == (@must_send(piece, sender, run)
+            and (piece.receiver < receiver or (piece.receiver == receiver and piece.laps < laps)))
       }
 
-      for x in run.start..run.end {
-        invariant every piece: Transfer {
-          was_visited(piece)
-            == (@must_send(piece, sender, receivers) and @has_receiver_before(piece, x, y))
-        }
-
-        receiver = y * @to.across + x
-        proof @is_the_only_receiver_at(x, y, receiver)
-        if not receivers.has(receiver) { continue }
-
-        passes = laps_past(across, x, @to.across)
-        prove every laps: Int { @is_in_reach(sender, receiver, laps) == passes.has(laps) }
-        for laps in passes.start..passes.end {
-          invariant every piece: Transfer {
-            was_visited(piece)
-              == (@must_send(piece, sender, receivers)
-                and (piece.receiver < receiver
-                  or (piece.receiver == receiver and piece.laps < laps)))
-          }
-
-          next = @piece(sender, receiver, laps)
-          if not @leaves_out(next) { hand_over(next, visit) }
-        }
-      }
+      next = @piece(sender, receiver, laps)
+      if not @leaves_out(next) { hand_over(next, visit) }
     }
   }
 }

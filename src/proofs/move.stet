@@ -52,9 +52,15 @@ proof fn Move.senders_give_the_order(self, a: Transfer, b: Transfer) {
   @longitude.rises(@x(a.sender, a.laps) + 1, @x(b.sender, b.laps))
 }
 
-spec fn Move.has_receiver_before(self, piece: Transfer, x: Int, y: Int) -> Bool {
-  piece.receiver / @to.across < y
-    or (piece.receiver / @to.across == y and piece.receiver % @to.across < x)
+// Whether a block has just the new patches that a sender reaches. Sending cells some laps to the
+// east is reaching a patch that many laps to the west.
+spec fn Move.has_the_receivers(self, block: Block, sender: Int) -> Bool {
+  every receiver in 0..@to.patch_count() {
+    every laps: Int {
+      @is_in_reach(sender, receiver, laps)
+        == block.has(receiver % @to.across - laps * @to.across, receiver / @to.across)
+    }
+  }
 }
 
 proof fn receiver_lies_at_its_indexes(to: Layout, rank: Int, laps: Int) {
@@ -71,19 +77,6 @@ proof fn receiver_lies_at_its_indexes(to: Layout, rank: Int, laps: Int) {
 
   split.longitude(to).repeats_each_lap(rank % to.across, -laps)
   split.longitude(to).repeats_each_lap(rank % to.across + 1, -laps)
-}
-
-proof fn Move.is_the_only_receiver_at(self, x: Int, y: Int, receiver: Int) {
-  require 0 <= x < @to.across, 0 <= y < @to.down, receiver == y * @to.across + x
-
-  claim 0 <= receiver < @to.patch_count()
-  claim receiver % @to.across == x and receiver / @to.across == y
-  claim every piece: Transfer {
-    if piece.receiver >= 0 {
-      @has_receiver_before(piece, x, y) == (piece.receiver < receiver)
-        and @has_receiver_before(piece, x + 1, y) == (piece.receiver <= receiver)
-    }
-  }
 }
 
 // The rank that has a cell before the move.
