@@ -14,7 +14,7 @@ gridsplit has new formulas that spread the leftovers, reach past thin rectangles
 - A *layout* is a grid, its patches and a border's width.
 - A *lap* is one trip around the globe. On a grid of 360 columns, the cell west of column 0 comes from column 359 and is placed at column -1, which is -1 laps away. A border that's wider than the globe goes around it again.
 - A patch's *load* is its number of cells. Loads are *uneven* if patches differ by more than one row or column. A percentage is the heaviest patch's excess over an even share.
-- A border cell is *missing* if it never arrives. It's *stray* if it arrives twice, outside the border, or not from its owner. A message is *unmatched* if its sender and its receiver don't both list it.
+- A border cell is *missing* if it never arrives. A cell is *stray* if it arrives twice, outside the border, or not from its owner. A message is *unmatched* if its sender and its receiver don't both list it.
 - *Old* means the C module, and *new* means gridsplit's formulas.
 
 ## Running it
@@ -89,7 +89,7 @@ Sizes, widths and the number of patches can be up to a billion, to fit the C mod
 - It holds every patch, and each message until it has reached both of that message's ranks. That grows quickly with the border: `compare 360x181 64x64 --border 360` takes 1.4 GB.
 - Each lap of a border around the globe has its own messages, so even `compare 1x1 1x1 --border 1000000000` runs out of memory.
 - A sweep's time grows in line with the patches and the cells of all its layouts added together. Allow about 25 microseconds for each patch, or more if a border reaches past its neighbors, and 40 nanoseconds for each cell. So doubling the end of a range of patches, from `1:16` to `1:32`, takes up to four times as long. `sweep --across 1:8 --down 1:32` has 9,216 layouts, with 684,288 patches and 211 million cells, and has taken from 23 to 42 seconds. It shows no progress meanwhile.
-- A sweep visits the layouts that it skips too, at about 8 million a second, so end a range near the grid's size.
+- A sweep visits even the layouts that it skips for having too many patches, at about 8 million a second, so end a range near the grid's size.
 - A move's time follows its pieces, counting any that `--in-place` leaves out, and it holds none of them. Moving 43200x21601 from 512x512 to 500x400, which is about a million pieces, takes 0.3 seconds, or 1 with `--old`. One rank's pieces don't wait for the others'. With `--old`, it holds the old boundaries that it needs.
 
 ## What's proved
