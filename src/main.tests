@@ -21,8 +21,9 @@ pub fn expect_refusal(arguments: Str, message: Str) {
 }
 
 // Runs a command without a simulated machine, so that a test can replace the C module, or expect a
-// panic. Returns the exit code.
-pub fn run_directly(arguments: Str) -> u8 {
+// panic. Returns the exit code. It takes a Text, since `stet test --thorough` would take a Str for
+// a library's input, and damage it into a whole default sweep.
+pub fn run_directly(take arguments: Text) -> u8 {
   run(cli.parse<Command>("gridsplit", arguments.words().list()))
 }
 
