@@ -36,7 +36,8 @@ pub fn Span.grown(self, margin: Int) -> Span {
 }
 
 // The places that the span passes on a ring of this size, each once and in rising order.
-pub fn Span.on_ring(self, size: Count) -> [Span; 2] {
+// It's inline, since a move calls it for every sender.
+pub inline fn Span.on_ring(self, size: Count) -> [Span; 2] {
   proved require fits(@end - @start)
 
   claim 0 <= result[0].start and result[0].end <= result[1].start
